@@ -1,0 +1,112 @@
+// A ride is the public board and the hidden chute. The chute is private to this module, so the
+// rivals and the page learn about it only through `view_for` and `opened_chute`.
+import ./board { Board, Move, peek_depth, peek_price, swap_price }
+import ./chute { Chute, Metal, ring_count }
+import ./seating { Rider, Seating, Side, neighbor }
+
+// How a reach for two rings would turn out. No other move depends on it.
+pub type Grip = firm | slips
+
+pub type Ride { chute: Chute, pub readonly board: Board }
+  // The rings that riders have taken are the first ones loaded, in the same order.
+  claim @board.dispensed == @chute.rings[..@chute.taken]
+
+// All that one rider knows. `peeked` has the rings that they've seen in the chute, from the front.
+pub data View { rider: Rider, board: Board, peeked: List<Metal> }
+
+pub fn Ride.new(take chute: Chute, seating: Seating) -> Ride {
+  require chute.taken == 0
+
+  Ride { chute, board: Board(seating) }
+}
+
+// Makes a move for the rider whose turn it is. Returns false if the rules don't allow it.
+pub fn Ride.play(edit self, move: Move, grip: Grip) -> Bool {
+  claim result == (old @board).allows(move)
+  claim if not result { identical(self, old self) }
+  claim @chute.rings == old @chute.rings
+  claim if result { @chute.taken == old @chute.taken + rings_removed(move, grip) }
+  claim move is :swap(_) or @board.seating == old @board.seating
+
+  // Nobody comes to see further down the chute, except by a peek of their own.
+  claim every rider: Rider {
+    @board.seen_by(rider) == (old @board).seen_by(rider)
+      or (move == :peek and rider == (old @board).mover())
+  }
+
+  if not @board.allows(move) { return false }
+  match move {
+    :peek => @board.peek()
+    :swap(side) => @board.swap(side)
+    :stay => @board.stay()
+    :take_one => @board.collect([@chute.dispense()])
+    :take_two if grip == :slips => @board.fumble()
+    :take_two => @board.collect([@chute.dispense(), @chute.dispense()])
+    :let_go => @board.let_go()
+  }
+
+  true
+}
+
+spec fn rings_removed(move: Move, grip: Grip) -> Int {
+  match (move, grip) {
+    (:take_one, _) => 1
+    (:take_two, :firm) => 2
+    else => 0
+  }
+}
+
+pub fn Ride.view_for(self, rider: Rider) -> View {
+  claim result.rider == rider and result.board == @board
+  claim result.peeked.size == max(@board.seen_by(rider) - @chute.taken, 0)
+  claim every depth, ring in result.peeked { ring == @chute.rings[@chute.taken + depth] }
+
+  seen_to = max(@board.seen_by(rider), @chute.taken)
+  View { rider, board: @board, peeked: @chute.rings[@chute.taken..seen_to] }
+}
+
+// The whole load, which is shown only once the ride is over.
+pub fn Ride.opened_chute(self) -> List<Metal>? {
+  claim (result is not none) == @board.is_over()
+
+  if @board.is_over() { @chute.rings } else { none }
+}
+
+// Take two rides that look the same to a rider, however their chutes differ. They still look the
+// same after someone else has peeked, so nothing of what that peek showed can reach this rider.
+pub proof fn a_peek_is_private(one: Ride, another: Ride, rider: Rider, grip: Grip) {
+  require identical(one.view_for(rider), another.view_for(rider)) and one.board.mover() != rider
+  claim after(one, :peek, grip).view_for(rider) == after(another, :peek, grip).view_for(rider)
+}
+
+pub proof fn a_peek_is_paid_for(ride: Ride, grip: Grip) {
+  require ride.board.allows(:peek)
+
+  spec rider = ride.board.mover()
+  spec next = after(ride, :peek, grip)
+  claim next.board.iron_of(rider) == ride.board.iron_of(rider) - peek_price
+  claim next.view_for(rider).peeked.size == min(peek_depth, ring_count - ride.chute.taken)
+}
+
+pub proof fn a_swap_is_paid_for(ride: Ride, side: Side, grip: Grip) {
+  require ride.board.allows(:swap(side))
+
+  spec rider = ride.board.mover()
+  spec horse = ride.board.seating.horse_of(rider)
+  spec other = ride.board.seating.riders[neighbor(horse, side)]
+  spec next = after(ride, :swap(side), grip).board
+  claim next.seating.riders[neighbor(horse, side)] == rider and next.seating.riders[horse] == other
+  claim next.iron_of(rider) == ride.board.iron_of(rider) - swap_price
+  claim next.iron_of(other) == ride.board.iron_of(other) + swap_price
+}
+
+pub proof fn a_fumble_costs_only_the_turn(ride: Ride) {
+  spec next = after(ride, :take_two, :slips)
+  claim next.chute == ride.chute and next.board.winners == ride.board.winners
+  claim every rider: Rider { next.board.iron_of(rider) == ride.board.iron_of(rider) }
+}
+
+fn after(take ride: Ride, move: Move, grip: Grip) -> Ride {
+  _ = ride.play(move, grip)
+  ride
+}
