@@ -1,0 +1,60 @@
+// What a rider makes of the chute. It's worked out from their View alone, which has the public
+// takes and swaps and their own peeks.
+import ../rules/board { Board, Event }
+import ../rules/chute { count_brass }
+import ../rules/ride { View }
+import ../rules/seating { Rider }
+import ./odds { brass_chances }
+
+// A hint that a deed gives away. It multiplies the odds that one ring is brass.
+data Tell { ring: Int, factor: F64 }
+
+// The chance that each ring in the chute is brass, from the front. `trust` says how much the rider
+// reads into what others do: 0 is nothing, and 1 is about what it's worth.
+pub fn guess(view: View, trust: F64 = 1.0) -> List<F64> {
+  weights = suspicions(view.board, view.rider, trust)
+  unseen_brass = view.board.brass_left() - count_brass(view.peeked)
+  certain = view.peeked.map(ring => if ring == :brass { 1.0 } else { 0.0 })
+  certain + brass_chances(weights[view.peeked.size..], unseen_brass)
+}
+
+// The riders whose deeds have hinted that this ring is brass.
+pub fn riders_eyeing(board: Board, ring: Int) -> List<Rider> {
+  hints =
+    board.events.filter(event => tells(event).any(tell => tell.ring == ring and tell.factor >= 2.0))
+  Rider.all.filter(rider => hints.any(event => event.rider == rider))
+}
+
+// A weight for each ring in the chute. Nobody is fooled by their own bluff.
+fn suspicions(board: Board, watcher: Rider, trust: F64) -> List<F64> {
+  var weights = List.filled(board.rings_left(), 1.0)
+  for event in board.events {
+    if event.rider == watcher { continue }
+    for tell in tells(event) {
+      depth = tell.ring - board.front()
+      if 0 <= depth < weights.size { weights[depth] *= tell.factor.pow(trust) }
+    }
+  }
+
+  weights
+}
+
+// Everyone sees who pays for a peek. So a deed says a lot about rings that its rider has seen, and
+// a swap that's made blind passes for no more than a hunch.
+fn tells(event: Event) -> List<Tell> {
+  if event.deed is :swapped(_, _, to) and event.front + to >= event.seen_to {
+    return [Tell { ring: event.front + to, factor: 1.3 }]
+  }
+
+  by_depth: List<(Int, F64)> = match event.deed {
+    :swapped(_, from, to) => [(to, 10.0), (from, 0.2)]
+    :fumbled => [(0, 0.2), (1, 6.0)]
+    :took([:iron]) => [(1, 0.2)]
+    :let_go => [(0, 0.1)]
+    else => []
+  }
+
+  by_depth
+    .map(((depth, factor)) => Tell { ring: event.front + depth, factor })
+    .filter(tell => tell.ring < event.seen_to)
+}

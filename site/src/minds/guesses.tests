@@ -1,0 +1,75 @@
+import ../rules/board { Move }
+import ../rules/ride { Grip }
+import ../rules/samples { play_all, ride_with_brass_at }
+
+fn is_near(a: F64, b: F64) -> Bool { (a - b).abs() < 1e-9 }
+
+test "riders count the rings that have been taken" {
+  var ride = ride_with_brass_at([0, 9, 10, 20, 29])
+  expect guess(ride.view_for(:otto)).all(chance => is_near(chance, 5.0 / 30.0))
+  play_all(edit ride, [:stay, :stay, :stay, :stay, :take_two])
+  expect guess(ride.view_for(:otto)).size == 28
+  expect guess(ride.view_for(:otto)).all(chance => is_near(chance, 4.0 / 28.0))
+}
+
+test "a peek settles six rings for its buyer, and changes nobody else's guess" {
+  var ride = ride_with_brass_at([1, 2, 10, 20, 29])
+  before = guess(ride.view_for(:mabel))
+  play_all(edit ride, [:peek])
+  yours = guess(ride.view_for(:you))
+  expect yours[..6] == [0.0, 1.0, 1.0, 0.0, 0.0, 0.0] and is_near(yours[6], 3.0 / 24.0)
+  expect guess(ride.view_for(:mabel)) == before
+}
+
+test "an eager swap points at a ring, even if it's a bluff" {
+  var ride = ride_with_brass_at(each([1, 9, 10, 20, 29], [8, 9, 10, 20, 29]))
+  play_all(edit ride, [:peek, :swap(:behind)])
+  watcher = ride.view_for(:otto)
+  expect guess(watcher)[1] > 0.6 and guess(watcher)[0] < 0.05
+  expect guess(watcher, trust: 0.5)[1] < guess(watcher)[1]
+  expect riders_eyeing(ride.board, 1) == [:you] and riders_eyeing(ride.board, 0).is_empty()
+}
+
+test "a blind swap is only a hunch, and tells its own rider nothing" {
+  var ride = ride_with_brass_at([1, 9, 10, 20, 29])
+  play_all(edit ride, [:swap(:behind)])
+
+  // Odds of 5 to 25, times 1.3.
+  expect is_near(guess(ride.view_for(:otto))[1], 6.5 / 31.5)
+  expect is_near(guess(ride.view_for(:you))[1], 5.0 / 30.0)
+  expect riders_eyeing(ride.board, 1).is_empty()
+}
+
+test "a pass gives something away, if its rider has peeked" {
+  var ride = ride_with_brass_at([1, 9, 10, 20, 29])
+  has_peeked = each(true, false)
+  (move, depth, rises) =
+    each((Move.take_two, 1, true), (Move.take_one, 0, false), (Move.let_go, 0, false))
+  if has_peeked { play_all(edit ride, [:peek]) }
+  play_all(edit ride, [:stay, :stay, :stay, :stay])
+  expect ride.play(move, :slips)
+  chances = guess(ride.view_for(:otto))
+  ratio = chances[depth] / chances[20]
+  expect if not has_peeked {
+    is_near(ratio, 1.0)
+  } else if rises {
+    ratio > 2.0
+  } else {
+    ratio < 0.5
+  }
+}
+
+test "guesses add up to the brass that's left, and never rule out the truth" (
+  tries: [(Move, Grip); 150],
+) {
+  places = [1, 4, 11, 28, 29]
+  var ride = ride_with_brass_at(places)
+  for (move, grip) in tries { _ = ride.play(move, grip) }
+  for rider in Rider.all {
+    chances = guess(ride.view_for(rider))
+    expect is_near(chances.sum(), F64(ride.board.brass_left()))
+    for depth, chance in chances {
+      expect if places.has(ride.board.front() + depth) { chance > 0.0 } else { chance < 1.0 }
+    }
+  }
+}
