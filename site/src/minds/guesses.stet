@@ -47,8 +47,8 @@ fn tells(event: Event) -> List<Tell> {
   }
 
   by_depth: List<(Int, F64)> = match event.deed {
-    :swapped(_, from, to) => [(to, 10.0), (from, 0.2)]
-    :fumbled => [(0, 0.2), (1, 6.0)]
+    :swapped(_, from, to) => [(to, 6.0), (to + 1, 1.8), (from, 0.2)]
+    :fumbled => [(0, 0.2), (1, 3.0)]
     :took([:iron]) => [(1, 0.2)]
     :let_go => [(0, 0.1)]
     else => []

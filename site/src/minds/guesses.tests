@@ -25,7 +25,11 @@ test "an eager swap points at a ring, even if it's a bluff" {
   var ride = ride_with_brass_at(each([1, 9, 10, 20, 29], [8, 9, 10, 20, 29]))
   play_all(edit ride, [:peek, :swap(:behind)])
   watcher = ride.view_for(:otto)
-  expect guess(watcher)[1] > 0.6 and guess(watcher)[0] < 0.05
+
+  // With weights of 0.2, 1.8 and 27 ones on the other rings, their placings of four brass rings
+  // weigh 23,526.36 in all, and those of five weigh 116,883.
+  expect is_near(guess(watcher)[1], 6.0 * 23_526.36 / (6.0 * 23_526.36 + 116_883.0))
+  expect guess(watcher)[0] < 0.05
   expect guess(watcher, trust: 0.5)[1] < guess(watcher)[1]
   expect riders_eyeing(ride.board, 1) == [:you] and riders_eyeing(ride.board, 0).is_empty()
 }

@@ -3,8 +3,8 @@ import ./chute { Metal, brass_count, count_brass, ring_count }
 import ./seating { Horse, Rider, Seating, Side, neighbor }
 
 pub const lap_count = 12
-pub const starting_iron = 3
-pub const peek_price = 1
+pub const starting_iron = 4
+pub const peek_price = 2
 pub const swap_price = 2
 pub const peek_depth = 6
 

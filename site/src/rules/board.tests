@@ -21,13 +21,13 @@ test "a swap pays the rider who is unseated" {
   var board = Board(Seating())
   board.swap(:behind)
   expect board.seating.riders == [:mabel, :you, :otto, :vesper]
-  expect board.iron == [1, 5, 3, 3]
+  expect board.iron == [2, 6, 4, 4]
 }
 
-test "a peek costs one ring, keeps the turn, and isn't sold twice" {
+test "a peek costs two rings, keeps the turn, and isn't sold twice" {
   var board = Board(Seating())
   board.peek()
-  expect board.iron == [2, 3, 3, 3] and board.seen_to == [6, 0, 0, 0]
+  expect board.iron == [2, 4, 4, 4] and board.seen_to == [6, 0, 0, 0]
   expect board.mover() == :you and not board.allows(:peek)
 }
 
@@ -47,7 +47,7 @@ test "iron goes in the pocket, and brass wins a prize" {
   var board = after_trading()
   board.collect([:iron, :brass])
   board.collect([:brass, :brass])
-  expect board.iron == [4, 3, 3, 3] and board.winners == [:you, :mabel, :mabel]
+  expect board.iron == [5, 4, 4, 4] and board.winners == [:you, :mabel, :mabel]
   expect board.rings_left() == 26 and board.brass_left() == 2
 }
 

@@ -1,0 +1,92 @@
+// How the rivals choose their moves. They're given a View, and never the ride itself.
+import random { Rng }
+import ../rules/board { Move, peek_price, swap_price }
+import ../rules/ride { View }
+import ../rules/seating { Rider, Side, neighbor }
+import ../rules/ticket { fumble_chance }
+import ./guesses { guess }
+import ./prospects { Outlook }
+
+// What an iron ring is worth, in brass ones.
+const iron_worth = 0.08
+
+// A swap tips a rider's hand and may be undone, so it has to gain this much more than its price.
+const cost_of_telling = 0.13
+
+// `trust` is how much they read into others' deeds, and `curiosity` is how often they buy a peek
+// that would be useful. `daring` is their taste for taking two, and `bluffing` is how often they
+// swap for show after a peek.
+pub data Temper { trust: F64, curiosity: F64, daring: F64, bluffing: F64 }
+
+pub table temper(rider: Rider) -> Temper {
+  :you    => Temper { trust: 1.0, curiosity: 0.7, daring: 0.0, bluffing: 0.0 }
+  :mabel  => Temper { trust: 0.7, curiosity: 1.0, daring: -0.03, bluffing: 0.0 }
+  :otto   => Temper { trust: 1.5, curiosity: 0.25, daring: 0.03, bluffing: 0.0 }
+  :vesper => Temper { trust: 1.0, curiosity: 0.55, daring: -0.02, bluffing: 0.3 }
+}
+
+pub fn choose(view: View, luck: Rng) -> Move {
+  require not view.board.is_over()
+  claim view.board.allows(result)
+
+  var whims = copy luck
+  nature = temper(view.rider)
+  board = view.board
+  outlook = Outlook {
+    rider: view.rider,
+    board,
+    seating: board.seating,
+    chances: guess(view, trust: nature.trust),
+  }
+
+  if board.allows(:peek) and wants_peek(outlook) and whims.chance(nature.curiosity) { return :peek }
+
+  is_bluffing = view.peeked.size >= 4 and whims.chance(nature.bluffing)
+  var best: Move = if board.phase() == :trading { :stay } else { :let_go }
+  var best_worth = worth(outlook, best)
+  for move in [Move.swap(:ahead), Move.swap(:behind), Move.take_one, Move.take_two] {
+    invariant board.allows(best)
+
+    if not board.allows(move) { continue }
+    liking = match move {
+      :take_two => nature.daring + 0.04 * (whims.float() - 0.5)
+      :swap(_) if is_bluffing => 0.32
+      else => 0.0
+    }
+
+    move_worth = worth(outlook, move) + liking
+    if move_worth > best_worth { (best, best_worth) = (move, move_worth) }
+  }
+
+  best
+}
+
+// A peek is worth its price when the rings in reach are in doubt, and it leaves enough for a swap.
+fn wants_peek(outlook: Outlook) -> Bool {
+  in_reach = if outlook.board.phase() == :trading { 4 } else { 2 }
+  doubt =
+    outlook.chances[..min(in_reach, outlook.chances.size)].sum(chance => chance * (1.0 - chance))
+  doubt > 0.15 and outlook.board.iron_of(outlook.rider) >= peek_price + swap_price
+}
+
+fn worth(outlook: Outlook, move: Move) -> F64 {
+  match move {
+    :peek | :stay => outlook.expected_brass(0, 0)
+    :swap(side) => worth_of_swap(outlook, side)
+    :take_one => worth_of_taking(outlook, 1)
+    :take_two => fumble_chance * worth_of_taking(outlook, 0)
+      + (1.0 - fumble_chance) * worth_of_taking(outlook, 2)
+    :let_go => worth_of_taking(outlook, 0)
+  }
+}
+
+fn worth_of_swap(take outlook: Outlook, side: Side) -> F64 {
+  horse = outlook.seating.horse_of(outlook.rider)
+  outlook.seating.swap(horse, neighbor(horse, side))
+  outlook.expected_brass(0, 0) - F64(swap_price) * iron_worth - cost_of_telling
+}
+
+fn worth_of_taking(outlook: Outlook, count: Size) -> F64 {
+  in_hand = outlook.chances[..count].sum(chance => chance + (1.0 - chance) * iron_worth)
+  in_hand + outlook.expected_brass(outlook.board.next_horse() + 1, count)
+}

@@ -1,0 +1,62 @@
+import random
+import ../rules/prizes { champions }
+import ../rules/ride { Ride }
+import ../rules/samples { play_all, ride_with_brass_at }
+import ../rules/ticket { Ticket, fresh_ride, play, whims_on }
+
+fn next_move(ride: Ride) -> Move { choose(ride.view_for(ride.board.mover()), random.new(1)) }
+
+fn ride_out(ticket: Ticket, you_think: Bool) -> Ride {
+  var ride = fresh_ride(ticket)
+  while not ride.board.is_over() {
+    mover = ride.board.mover()
+    move: Move = if mover != :you or you_think {
+      choose(ride.view_for(mover), whims_on(ticket, ride.board.turn))
+    } else if ride.board.allows(:stay) {
+      :stay
+    } else {
+      :take_one
+    }
+
+    expect play(ticket, edit ride, move)
+  }
+
+  ride
+}
+
+test "a rival peeks, and swaps toward the brass that she sees" {
+  (brass, wanted) = each((0, Move.swap(:ahead)), (1, Move.stay))
+  var ride = ride_with_brass_at([brass, 12, 15, 20, 29])
+  play_all(edit ride, [:stay])
+  expect next_move(ride) == :peek
+  play_all(edit ride, [:peek])
+  expect next_move(ride) == wanted
+}
+
+test "a rival risks two rings for brass in second place, but not for brass in first" {
+  (brass, wanted) = each((1, Move.take_one), (2, Move.take_two))
+  var ride = ride_with_brass_at([brass, 12, 15, 20, 29])
+  play_all(edit ride, [:stay, :peek, :stay, :stay, :stay, :take_one])
+  expect next_move(ride) == wanted
+}
+
+test "rivals act alike whatever your peek showed, until they see it for themselves" {
+  var ride = ride_with_brass_at([each(0..8), 12, 15, 20, 29])
+  var barren = ride_with_brass_at([25, 26, 27, 28, 29])
+  moves = [Move.peek, each(Move.stay, Move.swap(:ahead), Move.swap(:behind))]
+  play_all(edit ride, moves)
+  play_all(edit barren, moves)
+  expect guess(ride.view_for(:mabel)) == guess(barren.view_for(:mabel))
+  expect next_move(ride) == next_move(barren)
+}
+
+test "thinking wins clearly more rides than always taking one ring" {
+  set_time_limit(120s)
+  var thinking = 0, plodding = 0
+  for ticket in 1..=150 {
+    if champions(ride_out(ticket, true).board).has(:you) { thinking += 1 }
+    if champions(ride_out(ticket, false).board).has(:you) { plodding += 1 }
+  }
+
+  expect thinking * 2 > plodding * 3
+}
