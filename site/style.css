@@ -35,7 +35,26 @@ h1, h2, h3, p { margin: 0 }
 .masthead { display: flex; align-items: center; gap: 0.25rem; min-height: 3.5rem }
 .masthead h1 { margin-inline-end: auto; color: var(--brass); font-size: clamp(1rem, 4vw, 1.6rem) }
 
-.stage { position: relative; height: 26rem; overflow: hidden; border-radius: var(--radius); background: #15123a }
+.midway { display: grid; grid-template-columns: minmax(0, 1fr) 21rem; gap: 0.6rem }
+.ride, .sideshow { display: flex; flex-direction: column; gap: 0.6rem }
+
+.panel { padding: 0.7rem 0.85rem; border: 1px solid var(--edge); border-radius: var(--radius); background: var(--booth) }
+:where(.panel) h2 { font-size: 0.95rem }
+
+/* The stage takes whatever height the chute and the buttons leave. */
+.stage {
+  position: relative;
+  height: clamp(15rem, 100dvh - 25.5rem, 36rem);
+  max-height: 66vw;
+  overflow: hidden;
+  border-radius: var(--radius);
+  background: #15123a;
+}
+
+@media (width < 64rem) {
+  .fair { padding-inline: 0.5rem }
+  .midway { grid-template-columns: minmax(0, 1fr) }
+}
 
 @media (prefers-reduced-motion: reduce) {
   *, ::before, ::after { animation: none !important; transition: none !important }

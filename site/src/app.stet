@@ -1,14 +1,22 @@
-import ./rules/ticket { fresh_ride }
+import ./game
+import ./panels/controls { Controls }
+import ./panels/journal { Journal }
 import ./scene/carousel { Carousel }
 import ./scene/layout { resting_spin }
 
-var ride = fresh_ride(1)
-
 view Page() {
+  live board = game.yours.board
+
   <div class="fair dark">
     <header class="masthead"><h1>"The Brass Ring Queue"</h1></header>
-    <main>
-      <div class="stage"><Carousel board={@ride.board} spin={resting_spin(@ride.board)}/></div>
+    <main class="midway">
+      <div class="ride">
+        <div class="stage"><Carousel board={@board} spin={resting_spin(@board)}/></div>
+        <Controls/>
+      </div>
+      <div class="sideshow">
+        <Journal events={@board.events}/>
+      </div>
     </main>
   </div>
 }

@@ -1,10 +1,11 @@
-import test_tabs { css, open_tab }
+import test_tabs { css }
+import ./visits { open_ride }
 
 with test_tabs
 
 test "each horse is drawn with its one rider" {
-  tab = open_tab("/")
-  for horse, rider in fresh_ride(1).board.seating.riders {
-    expect tab.texts(css(".mount[data-horse='{horse + 1}'] .name")) == [rider.label]
+  tab = open_ride(3)
+  for horse, name in ["Otto", "You", "Mabel", "Vesper"] {
+    expect tab.texts(css(".mount[data-horse='{horse + 1}'] .name")) == [name]
   }
 }

@@ -1,4 +1,5 @@
 // The part of a ride that everyone can see. Nothing here knows what's still in the chute.
+import json { Json }
 import ./chute { Metal, brass_count, count_brass, ring_count }
 import ./seating { Horse, Rider, Seating, Side, neighbor }
 
@@ -13,6 +14,7 @@ pub const turns_per_lap = 8
 
 pub type Phase = trading | passing
 pub type Move = peek | swap(Side) | stay | take_one | take_two | let_go
+pub Move is Json
 
 // What came of a move.
 pub type Deed =
@@ -26,6 +28,8 @@ pub type Deed =
 // Rings are known by their places in the load, from 0. Before the deed, `front` was the next ring
 // out, and the rider had peeked at the rings from there up to `seen_to`, if that's further.
 pub data Event { rider: Rider, deed: Deed, lap: Int, front: Int, seen_to: Int }
+
+pub fn Event.wins_prize(self) -> Bool { @deed is :took(rings) and rings.has(:brass) }
 
 pub type Iron = Int where it >= 0
 pub type Reach = Int where 0 <= it <= ring_count

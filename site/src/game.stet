@@ -1,0 +1,65 @@
+// The ride that's being played. It's saved after every move.
+import json { Json }
+import storage
+import ./minds/guesses { guess }
+import ./minds/rivals { choose }
+import ./rules/board { Move }
+import ./rules/ticket { Ticket, fresh_ride, play, replay, whims_on }
+
+// How long a tab waits to hear more from another tab before it moves the rivals itself.
+const handover_time = 5s
+
+data Saved { ticket: Ticket? = none, moves: List<Move> = [] }
+Saved is Json
+
+live saved = storage.slot("brass-ring-ride", Saved {}, on.outside_change: resume(handover_time))
+
+pub var number: Ticket = 1
+var moves: List<Move> = []
+var ride = fresh_ride(1)
+var is_playing_out = false
+
+// The page is drawn from your view, so it can't show more than you know.
+pub live yours = @ride.view_for(:you)
+pub live your_guesses = guess(@yours)
+
+pub live is_your_turn =
+  not @is_playing_out and not @ride.board.is_over() and @ride.board.mover() == :you
+
+task open { resume(0s) }
+
+pub fn make_move(move: Move) {
+  if @is_your_turn and @ride.board.allows(move) { play_on(move, 0s) }
+}
+
+pub fn random_ticket() -> Ticket { 1 + Random.below(99_999) }
+
+// A saved ride that breaks the rules starts again from its beginning.
+fn resume(delay: Duration) {
+  @number = @saved.value.ticket else random_ticket()
+  replayed = replay(@number, @saved.value.moves)
+  @moves = if replayed is none { [] } else { @saved.value.moves }
+  @ride = replayed else fresh_ride(@number)
+  @is_playing_out = false
+  play_on(none, delay)
+}
+
+// Plays your move, if there is one, and then the rivals' until it's your turn.
+action play_on(your_move: Move?, delay: Duration) {
+  restart if running
+
+  if your_move is some(move) { await play_out(move) }
+  await sleep(delay)
+  while not @ride.board.is_over() and @ride.board.mover() != :you {
+    await play_out(choose(@ride.view_for(@ride.board.mover()), whims_on(@number, @ride.board.turn)))
+  }
+}
+
+fn play_out(move: Move) {
+  if not play(@number, edit @ride, move) { panic("only allowed moves are played out") }
+  @moves.push(move)
+  @saved.set(Saved { ticket: @number, moves: @moves })
+  @is_playing_out = true
+  await sleep(800ms)
+  @is_playing_out = false
+}

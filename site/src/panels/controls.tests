@@ -1,0 +1,47 @@
+import test_tabs { css }
+import ../visits { journal, open_ride, take_turn, wait_for_your_turn }
+
+with test_tabs
+
+test "a peek shows which swap leads to brass" {
+  tab = open_ride(3)
+  expect tab.texts(css(".move strong")) == ["Peek", "Swap with Otto", "Stay put", "Swap with Mabel"]
+  expect tab.texts(css(".move small"))[..2] == [
+    "Pay 2 iron to see up to ring 6, then choose.",
+    "Pay 2 iron for horse 1, in line for ring 1: 17% brass.",
+  ]
+  take_turn(tab, "Peek")
+  expect tab.is_disabled("Peek") and tab.has_text(css(".prompt"), "You have 2 iron.")
+  expect tab.texts(css(".move small")) == [
+    "You've seen as far as a peek goes.",
+    "Pay 2 iron for horse 1, in line for ring 1: 0% brass.",
+    "Keep horse 2, in line for ring 2: 0% brass.",
+    "Pay 2 iron for horse 3, in line for ring 3: 100% brass.",
+  ]
+  tab.click("Swap with Mabel")
+  expect journal(tab) == ["You peeked at rings 1–6.", "You swapped with Mabel, for horse 3."]
+}
+
+test "a pass offers the first ring for sure, or two at a risk" {
+  tab = open_ride(3, moves: [:peek, :stay, :stay, :stay, :stay, :take_one])
+  expect tab.is_visible("Your pass. Ring 2 is in reach.")
+  expect tab.texts(css(".move small"))[1..3]
+    == ["A sure catch, and 0% brass.", "The second is 100% brass. Half the time you get neither."]
+  (button, line) =
+    each(("Take one", "You took an iron ring."), ("Let it go by", "You let it go by."))
+  tab.click(button)
+  expect journal(tab).last() == line
+}
+
+test "a move that you can't afford says so" {
+  tab = open_ride(3, moves: [:peek, :swap(:behind), :stay, :stay, :stay, :take_one, :take_one])
+  expect tab.is_disabled("Peek") and tab.is_visible("Costs 2 iron, and you have 0.")
+}
+
+test "a double click makes one move, even when the next turn is yours too" {
+  stays: List<Move> = [:stay, :stay, :stay]
+  tab = open_ride(11, moves: stays + [:stay, :let_go, :let_go, :let_go, :let_go] + stays)
+  tab.double_click("Stay put")
+  wait_for_your_turn(tab)
+  expect journal(tab).size == 12 and tab.is_visible("Your pass. Ring 1 is in reach.")
+}

@@ -1,0 +1,30 @@
+// Everything that has happened in the open, newest first.
+import ../rules/board { Event }
+import ../words { narrate }
+
+pub view Journal(events: List<Event>) {
+  <section class="panel journal" aria-label="What everyone saw">
+    <h2>"What everyone saw"</h2>
+    <p class="sr-only" role="status">
+      if events.last() is some(latest) { {narrate(latest)} }
+    </p>
+    if events.is_empty() {
+      <p class="muted">
+        "Nothing yet. Watch for a rider who peeks and then pays to swap: they may have seen brass."
+      </p>
+    } else {
+      <ol tabindex="0" aria-label="Moves so far">
+        for age, entry in events.reversed() key events.size - age {
+          <li
+            class="rider-{entry.rider.name}"
+            class.quiet={entry.deed is :stayed}
+            class.brass={entry.wins_prize()}
+          >
+            <span>{narrate(entry)}</span>
+            <small>"lap {entry.lap + 1}"</small>
+          </li>
+        }
+      </ol>
+    }
+  </section>
+}

@@ -1,0 +1,30 @@
+// Helpers for page tests. These are the tickets that they use, with rings counted from 1:
+//
+//   ticket  brass rings        riders, from the first horse
+//   3       3, 4, 7, 15, 21    Otto, you, Mabel, Vesper
+//   5       1, 2, 8, 10, 19    you, Vesper, Otto, Mabel
+//   11      3, 14, 20, 21, 29  you, Mabel, Otto, Vesper
+import json
+import test_tabs { BrowserTab, becomes_true, css, open_blank_tab }
+import ./rules/board { Move }
+
+// Opens the page on a saved ride. `moves` has everyone's moves so far, so a test can set the scene.
+pub fn open_ride(ticket: Int, moves: List<Move> = []) -> BrowserTab {
+  tab = open_blank_tab()
+  tab.store(:local, "brass-ring-ride", "\{\"ticket\":{ticket},\"moves\":{json.encode(moves)}}")
+  tab.visit("/")
+  tab.set_frame_rate(5)
+  tab
+}
+
+pub fn wait_for_your_turn(tab: BrowserTab) {
+  expect becomes_true(60s, () => tab.is_visible(css(".controls.ready")))
+}
+
+pub fn take_turn(tab: BrowserTab, button: Str) {
+  tab.click(button)
+  wait_for_your_turn(tab)
+}
+
+// Oldest first.
+pub fn journal(tab: BrowserTab) -> List<Text> { tab.texts(css(".journal li span")).reversed() }

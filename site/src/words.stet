@@ -1,0 +1,32 @@
+// Puts the game into sentences. People count rings and horses from 1.
+import ./rules/board { Event, peek_end }
+
+// Only a certainty is shown as 0% or 100%.
+pub fn percent(chance: F64) -> Text {
+  if chance <= 0.0 { return "0%" }
+  if chance >= 1.0 { return "100%" }
+  "{(chance * 100.0).round().to_int_clamped(1, 99)}%"
+}
+
+pub fn narrate(event: Event) -> Text {
+  (first, last_seen) = (event.front + 1, peek_end(event.front))
+  deed = match event.deed {
+    :peeked if first == last_seen => "peeked at ring {first}."
+    :peeked => "peeked at rings {first}–{last_seen}."
+    :swapped(:you, _, to) => "swapped with you, for horse {to + 1}."
+    :swapped(other, _, to) => "swapped with {other.label}, for horse {to + 1}."
+    :stayed => "stayed put."
+    :took([:iron]) => "took an iron ring."
+    :took([:brass]) => "took a brass ring!"
+    :took([:iron, :iron]) => "took two iron rings."
+    :took([:brass, :brass]) => "took two brass rings!"
+    :took(rings) => "took {rings[0].name}, then {rings[1].name}!"
+    :fumbled => "reached for two and fumbled."
+    :let_go => "let it go by."
+  }
+
+  "{event.rider.label} {deed}"
+}
+
+expect percent(0.001) == "1%" and percent(0.999) == "99%" and percent(1.0 / 6.0) == "17%"
+expect percent(0.0) == "0%" and percent(1.0) == "100%"
