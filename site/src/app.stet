@@ -1,6 +1,8 @@
+import widgets/tooltips
 import ./game
 import ./panels/controls { Controls }
 import ./panels/journal { Journal }
+import ./panels/rings { Rings }
 import ./scene/carousel { Carousel }
 import ./scene/layout { resting_spin }
 
@@ -12,11 +14,13 @@ view Page() {
     <main class="midway">
       <div class="ride">
         <div class="stage"><Carousel board={@board} spin={resting_spin(@board)}/></div>
+        <Rings board={@board} chances={game.your_guesses}/>
         <Controls/>
       </div>
       <div class="sideshow">
         <Journal events={@board.events}/>
       </div>
     </main>
+    <tooltips.Tooltips/>
   </div>
 }

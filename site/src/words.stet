@@ -1,5 +1,8 @@
 // Puts the game into sentences. People count rings and horses from 1.
 import ./rules/board { Event, peek_end }
+import ./rules/seating { Rider }
+
+pub fn names(riders: [Rider]) -> Text { riders.map(rider => rider.label).join(", ") }
 
 // Only a certainty is shown as 0% or 100%.
 pub fn percent(chance: F64) -> Text {

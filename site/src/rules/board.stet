@@ -74,6 +74,9 @@ pub fn Board.next_horse(self) -> Horse {
   if @phase() == :trading { 0 } else { @turn % 4 }
 }
 
+// Who gets the ring at this depth in the chute on this lap, if everyone takes one.
+pub fn Board.in_line_for(self, depth: Int) -> Rider? { @seating.riders.get(@next_horse() + depth) }
+
 // Whoever trades last can't be answered, so the order of trading moves round by one each lap.
 pub fn Board.traders(self) -> List<Rider> { List.filled_by(4, i => Rider.all[(@lap() + i) % 4]) }
 

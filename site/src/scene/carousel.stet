@@ -1,6 +1,7 @@
 // The whole picture, drawn from back to front.
 import ../rules/board { Board }
 import ../rules/seating { Horse, Rider }
+import ../words { names }
 import ./fairground { Fairground }
 import ./figures { PaintedHorse, SeatedRider }
 import ./layout { Spot, spot_of }
@@ -10,13 +11,12 @@ const horses: List<Horse> = [0, 1, 2, 3]
 
 pub view Carousel(board: Board, spin: F64) {
   live far_to_near = horses.sorted_by(horse => spot_of(horse, spin).y.to_int_clamped(0, 999))
-  live names = board.seating.riders.map(rider => rider.label).join(", ")
 
   <svg
     class="carousel"
     viewBox="170 0 620 440"
     role="img"
-    aria-label="The carousel. From the first horse: {@names}"
+    aria-label="The carousel. From the first horse: {names(board.seating.riders)}"
   >
     <Fairground/>
     <Deck spin={spin}/>

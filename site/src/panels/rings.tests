@@ -1,0 +1,38 @@
+import test_tabs { css }
+import ../visits { open_ride, take_turn }
+
+with test_tabs
+
+test "your peek shows six rings, and the count sets the odds of the rest" {
+  tab = open_ride(3)
+  expect tab.texts(css(".ring text")) == List.filled(10, "17%")
+  take_turn(tab, "Peek")
+
+  // That leaves 3 brass among 24.
+  expect tab.texts(css(".ring text"))[..6] == ["iron", "iron", "brass", "brass", "iron", "iron"]
+  expect tab.attribute(css("[data-ring='7'] .share"), "stroke-dasharray") == "0.125 1"
+  expect tab.count(css(".ring .brass")) == 2
+}
+
+test "a rival's peek shows only how far she looked" {
+  tab = open_ride(11, moves: [:stay, :peek, :stay, :stay, :stay])
+  expect tab.texts(css(".ring text")) == List.filled(10, "17%")
+  expect tab.count(css(".watchers .dot")) == 6 and tab.count(css(".watchers .rider-mabel")) == 6
+}
+
+test "a rival's eager swap marks the ring that she's after" {
+  tab = open_ride(11, moves: [:stay, :peek, :swap(:behind), :stay, :stay])
+  expect tab.count(css(".slot .tell")) == 1
+    and tab.is_visible(css("[data-ring='3'] .tell.rider-mabel"))
+  expect tab.attribute(css("[data-ring='3']"), "aria-label")
+    == "Ring 3: 55% brass. In line: Mabel. Seen by: Mabel. Wanted by: Mabel."
+}
+
+test "the line and the count move up as rings are taken" {
+  tab = open_ride(3, moves: [:stay, :stay, :stay, :stay, :take_one])
+  expect tab.texts(css(".count")) == ["29 rings left, 5 brass"]
+  expect tab.texts(css(".watchers span"))[0] == "2" and tab.count(css(".in-line .portrait")) == 3
+  for place, rider in ["you", "mabel", "vesper"] {
+    expect tab.count(css("[data-ring='{place + 2}'] .portrait.rider-{rider}")) == 1
+  }
+}
