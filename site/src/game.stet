@@ -26,7 +26,8 @@ pub live your_guesses = guess(@yours)
 pub live is_your_turn =
   not @is_playing_out and not @ride.board.is_over() and @ride.board.mover() == :you
 
-task open { resume(0s) }
+// The rivals give you a moment to get your bearings.
+task open { resume(1s) }
 
 pub fn make_move(move: Move) {
   if @is_your_turn and @ride.board.allows(move) { play_on(move, 0s) }

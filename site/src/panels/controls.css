@@ -7,7 +7,7 @@
 
 .move {
   display: grid;
-  align-content: start;
+  place-content: start;
   gap: 0.15rem;
   min-height: 5rem;
   padding: 0.55rem 0.7rem;

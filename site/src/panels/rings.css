@@ -24,7 +24,7 @@ header { display: flex; flex-wrap: wrap; align-items: baseline; justify-content:
 .slot { position: absolute; display: grid; justify-items: center; width: 10%; margin: 0; transition: translate 0.5s ease-in-out }
 .in-line { height: 2.4rem }
 .watchers { display: flex; align-items: center; gap: 2px; margin-top: 0.25rem; color: var(--faded); font-size: 0.72rem }
-.tells { position: absolute; top: 2.2rem; left: calc(50% + 0.9rem); display: grid }
+.tells { position: absolute; top: 2.2rem; left: calc(50% + min(1.45rem, 30%)); display: grid }
 
 .dot { display: inline-block; width: 0.45rem; height: 0.45rem; border-radius: 50%; background: var(--rider) }
 .tell {

@@ -1,0 +1,25 @@
+// A sign in the corner of the stage, with the lap and the order of its turns.
+import ../rules/board { Board, lap_count }
+import ../rules/seating { Rider }
+import ../scene/figures { Portrait }
+import ../words { names }
+
+pub view LapSign(board: Board) {
+  live is_trading = board.phase() == :trading
+  live order: List<Rider> = if @is_trading { board.traders() } else { board.seating.riders[..] }
+
+  <div class="lap-sign">
+    <p>
+      <strong>"Lap {board.lap() + 1} of {lap_count}"</strong> if @is_trading {
+        " Trades"
+      } else {
+        " Passes"
+      }
+    </p>
+    <div class="order" role="img" aria-label="In this order: {names(@order)}">
+      for place, rider in @order key place {
+        <span class.done={place < board.turn % 4}><Portrait rider={rider}/></span>
+      }
+    </div>
+  </div>
+}
