@@ -32,9 +32,6 @@ h1, h2, h3, p { margin: 0 }
 
 .fair { max-width: 84rem; margin-inline: auto; padding: 0 1rem 1rem }
 
-.masthead { display: flex; align-items: center; gap: 0.25rem; min-height: 3.5rem }
-.masthead h1 { margin-inline-end: auto; color: var(--brass); font-size: clamp(1rem, 4vw, 1.6rem) }
-
 .midway { display: grid; grid-template-columns: minmax(0, 1fr) 21rem; gap: 0.6rem }
 .ride, .sideshow { display: flex; flex-direction: column; gap: 0.6rem }
 
@@ -48,6 +45,7 @@ h1, h2, h3, p { margin: 0 }
   position: relative;
   height: clamp(15rem, 100dvh - 24.5rem, 36rem);
   max-height: 66vw;
+  container-type: size;
   overflow: hidden;
   border-radius: var(--radius);
   background: #15123a;

@@ -3,28 +3,37 @@ import ./game
 import ./panels/controls { Controls }
 import ./panels/journal { Journal }
 import ./panels/lap { LapSign }
+import ./panels/masthead { Masthead }
+import ./panels/podium { Podium }
 import ./panels/riders { Queue, Shelf }
 import ./panels/rings { Rings }
+import ./rules/seating { Rider }
 import ./scene/carousel { Carousel }
-import ./scene/layout { resting_spin }
+import ./scene/motion
 
 view Page() {
   live board = game.yours.board
+  live active: Rider? = if @board.is_over() {
+    none
+  } else {
+    motion.act?.event.rider else @board.mover()
+  }
 
   <div class="fair dark">
-    <header class="masthead"><h1>"The Brass Ring Queue"</h1></header>
+    <Masthead/>
     <main class="midway">
       <div class="ride">
         <div class="stage">
-          <Carousel board={@board} spin={resting_spin(@board)}/>
+          <Carousel board={@board} spin={motion.spin} act={motion.act}/>
           if not @board.is_over() { <LapSign board={@board}/> }
+          if game.has_ended { <Podium board={@board}/> }
         </div>
         <Rings board={@board} chances={game.your_guesses}/>
         <Controls/>
       </div>
       <div class="sideshow">
         <Shelf board={@board}/>
-        <Queue board={@board} active={if @board.is_over() { none } else { @board.mover() }}/>
+        <Queue board={@board} active={@active}/>
         <Journal events={@board.events}/>
       </div>
     </main>

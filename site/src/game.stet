@@ -3,8 +3,12 @@ import json { Json }
 import storage
 import ./minds/guesses { guess }
 import ./minds/rivals { choose }
+import ./record
 import ./rules/board { Move }
+import ./rules/prizes { champions }
 import ./rules/ticket { Ticket, fresh_ride, play, replay, whims_on }
+import ./scene/layout { resting_spin }
+import ./scene/motion
 
 // How long a tab waits to hear more from another tab before it moves the rivals itself.
 const handover_time = 5s
@@ -12,7 +16,7 @@ const handover_time = 5s
 data Saved { ticket: Ticket? = none, moves: List<Move> = [] }
 Saved is Json
 
-live saved = storage.slot("brass-ring-ride", Saved {}, on.outside_change: resume(handover_time))
+live saved = storage.slot("brass-ring-ride", Saved {}, on.outside_change: follow_other_tab())
 
 pub var number: Ticket = 1
 var moves: List<Move> = []
@@ -23,11 +27,13 @@ var is_playing_out = false
 pub live yours = @ride.view_for(:you)
 pub live your_guesses = guess(@yours)
 
+pub live has_ended = @ride.board.is_over() and not @is_playing_out
+
 pub live is_your_turn =
   not @is_playing_out and not @ride.board.is_over() and @ride.board.mover() == :you
 
 // The rivals give you a moment to get your bearings.
-task open { resume(1s) }
+task open { resume(@saved.value, 1s) }
 
 pub fn make_move(move: Move) {
   if @is_your_turn and @ride.board.allows(move) { play_on(move, 0s) }
@@ -35,13 +41,22 @@ pub fn make_move(move: Move) {
 
 pub fn random_ticket() -> Ticket { 1 + Random.below(99_999) }
 
+pub fn start(ticket: Ticket) {
+  fresh = Saved { ticket }
+  @saved.set(fresh)
+  resume(fresh, 0s)
+}
+
+fn follow_other_tab() { resume(@saved.value, handover_time) }
+
 // A saved ride that breaks the rules starts again from its beginning.
-fn resume(delay: Duration) {
-  @number = @saved.value.ticket else random_ticket()
-  replayed = replay(@number, @saved.value.moves)
-  @moves = if replayed is none { [] } else { @saved.value.moves }
+fn resume(from: Saved, delay: Duration) {
+  @number = from.ticket else random_ticket()
+  replayed = replay(@number, from.moves)
+  @moves = if replayed is none { [] } else { from.moves }
   @ride = replayed else fresh_ride(@number)
   @is_playing_out = false
+  motion.rest_at(resting_spin(@ride.board))
   play_on(none, delay)
 }
 
@@ -60,7 +75,10 @@ fn play_out(move: Move) {
   if not play(@number, edit @ride, move) { panic("only allowed moves are played out") }
   @moves.push(move)
   @saved.set(Saved { ticket: @number, moves: @moves })
+  if @ride.board.is_over() { record.add(@number, champions(@ride.board).has(:you)) }
+
   @is_playing_out = true
-  await sleep(800ms)
+  await motion.act_out(@ride.board.events.last() else panic("every move is recorded"))
+  await motion.turn_to(resting_spin(@ride.board))
   @is_playing_out = false
 }

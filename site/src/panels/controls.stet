@@ -3,7 +3,7 @@ import icons { Icon }
 import ../game
 import ../rules/board { Board, Move, peek_end, peek_price, swap_price }
 import ../rules/seating { Horse, Side, neighbor }
-import ../words { percent }
+import ../words { narrate, percent }
 
 pub view Controls() {
   live board = game.yours.board
@@ -44,12 +44,11 @@ view MoveIcon(move: Move) {
 }
 
 fn prompt(board: Board, is_your_turn: Bool) -> Text {
-  match (board.phase(), is_your_turn) {
-    (:trading, true) =>
-      "Your trade. You have {board.iron_of(:you)} iron. Which horse will meet the brass?"
-    (:passing, true) => "Your pass. Ring {board.front() + 1} is in reach."
-    (:trading, false) => "The riders are trading…"
-    (:passing, false) => "Round we go…"
+  if not is_your_turn and board.events.last() is some(latest) { return narrate(latest) }
+  purse = "You have {board.iron_of(:you)} iron."
+  match board.phase() {
+    :trading => "Your trade. {purse} Which horse will meet the brass?"
+    :passing => "Your pass. {purse} Ring {board.front() + 1} is in reach."
   }
 }
 

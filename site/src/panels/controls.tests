@@ -24,7 +24,7 @@ test "a peek shows which swap leads to brass" {
 
 test "a pass offers the first ring for sure, or two at a risk" {
   tab = open_ride(3, moves: [:peek, :stay, :stay, :stay, :stay, :take_one])
-  expect tab.is_visible("Your pass. Ring 2 is in reach.")
+  expect tab.is_visible("Your pass. You have 2 iron. Ring 2 is in reach.")
   expect tab.texts(css(".move small"))[1..3]
     == ["A sure catch, and 0% brass.", "The second is 100% brass. Half the time you get neither."]
   (button, line) =
@@ -43,5 +43,6 @@ test "a double click makes one move, even when the next turn is yours too" {
   tab = open_ride(11, moves: stays + [:stay, :let_go, :let_go, :let_go, :let_go] + stays)
   tab.double_click("Stay put")
   wait_for_your_turn(tab)
-  expect journal(tab).size == 12 and tab.is_visible("Your pass. Ring 1 is in reach.")
+  expect journal(tab).size == 12
+    and tab.is_visible("Your pass. You have 4 iron. Ring 1 is in reach.")
 }

@@ -5,9 +5,6 @@ import ../words { narrate }
 pub view Journal(events: List<Event>) {
   <section class="panel journal" aria-label="What everyone saw">
     <h2>"What everyone saw"</h2>
-    <p class="sr-only" role="status">
-      if events.last() is some(latest) { {narrate(latest)} }
-    </p>
     if events.is_empty() {
       <p class="muted">
         "Nothing yet. Watch for a rider who peeks and then pays to swap: they may have seen brass."

@@ -27,7 +27,7 @@ pub type Deed =
 
 // Rings are known by their places in the load, from 0. Before the deed, `front` was the next ring
 // out, and the rider had peeked at the rings from there up to `seen_to`, if that's further.
-pub data Event { rider: Rider, deed: Deed, lap: Int, front: Int, seen_to: Int }
+pub data Event { rider: Rider, deed: Deed, lap: Int, phase: Phase, front: Int, seen_to: Int }
 
 pub fn Event.wins_prize(self) -> Bool { @deed is :took(rings) and rings.has(:brass) }
 
@@ -150,5 +150,12 @@ fn Board.end_turn(edit self, take deed: Deed) {
 
 fn Board.record(edit self, take deed: Deed) {
   rider = @mover()
-  @events.push(Event { rider, deed, lap: @lap(), front: @front(), seen_to: @seen_by(rider) })
+  @events.push(Event {
+    rider,
+    deed,
+    lap: @lap(),
+    phase: @phase(),
+    front: @front(),
+    seen_to: @seen_by(rider),
+  })
 }

@@ -2,35 +2,59 @@
 import ../rules/board { Board }
 import ../rules/seating { Horse, Rider }
 import ../words { names }
+import ./effects { Effects }
 import ./fairground { Fairground }
 import ./figures { PaintedHorse, SeatedRider }
 import ./layout { Spot, spot_of }
+import ./motion { Act, eased }
 import ./pavilion { Canopy, Column, Deck }
 
 const horses: List<Horse> = [0, 1, 2, 3]
 
-pub view Carousel(board: Board, spin: F64) {
+pub view Carousel(board: Board, spin: F64, act: Act?) {
   live far_to_near = horses.sorted_by(horse => spot_of(horse, spin).y.to_int_clamped(0, 999))
 
   <svg
     class="carousel"
-    viewBox="170 0 620 440"
+    viewBox="170 0 650 440"
     role="img"
     aria-label="The carousel. From the first horse: {names(board.seating.riders)}"
   >
     <Fairground/>
     <Deck spin={spin}/>
-    for horse in @far_to_near[..2] { <Mount board={board} horse={horse} spin={spin}/> }
+    for horse in @far_to_near[..2] {
+      <Mount board={board} horse={horse} spin={spin} act={act}/>
+    }
     <Column spin={spin}/>
-    for horse in @far_to_near[2..] { <Mount board={board} horse={horse} spin={spin}/> }
+    for horse in @far_to_near[2..] {
+      <Mount board={board} horse={horse} spin={spin} act={act}/>
+    }
     <Canopy spin={spin}/>
-    <Dispenser is_out={board.phase() == :passing and not board.is_over()}/>
+    <Dispenser is_out={(act?.event.phase else board.phase()) == :passing}/>
+    if act is some(shown) {
+      speaker = rider_spot(board.seating.horse_of(shown.event.rider), spin, act)
+      <Effects act={shown} speaker={speaker}/>
+    }
   </svg>
 }
 
-view Mount(board: Board, horse: Horse, spin: F64) {
+// A horse's rider is in its saddle, unless they're still leaping there from a swap.
+fn rider_spot(horse: Horse, spin: F64, act: Act?) -> Spot {
+  saddle = spot_of(horse, spin)
+  shown = act else return saddle
+  progress = eased(1.5 * shown.progress)
+  match shown.event.deed {
+    :swapped(_, from, to) if horse == to => spot_of(from, spin).leap_to(saddle, progress, 70.0)
+    :swapped(_, from, to) if horse == from => spot_of(to, spin).leap_to(saddle, progress, 20.0)
+    else => saddle
+  }
+}
+
+view Mount(board: Board, horse: Horse, spin: F64, act: Act?) {
   live spot = spot_of(horse, spin)
   live rider = board.seating.riders[horse]
+  live is_reaching =
+    act is some(shown) and shown.event.rider == @rider and shown.event.deed is :took(_) | :fumbled
 
   <g class="mount" data-horse={horse + 1}>
     <g transform={@spot.at_foot()}>
@@ -39,7 +63,7 @@ view Mount(board: Board, horse: Horse, spin: F64) {
       <text class="horse-number" y="-1">"{horse + 1}"</text>
     </g>
     <g transform="{@spot.at_saddle()} scale({@spot.facing} 1)"><PaintedHorse horse={horse}/></g>
-    <NamedRider rider={@rider} spot={@spot} is_reaching={false}/>
+    <NamedRider rider={@rider} spot={rider_spot(horse, spin, act)} is_reaching={@is_reaching}/>
   </g>
 }
 

@@ -39,6 +39,18 @@ pub fn spot_of(horse: Horse, spin: F64) -> Spot {
   }
 }
 
+pub fn Spot.leap_to(self, end: Spot, progress: F64, height: F64) -> Spot {
+  Spot {
+    x: mix(@x, end.x, progress),
+    y: mix(@y, end.y, progress),
+    scale: mix(@scale, end.scale, progress),
+    facing: if progress < 0.5 { @facing } else { end.facing },
+    lift: mix(@lift, end.lift, progress) + height * sine(180.0 * progress),
+  }
+}
+
+fn mix(from: F64, to: F64, share: F64) -> F64 { from + (to - from) * share }
+
 pub fn Spot.at_foot(self) -> Text {
   "translate({@x.to_fixed(1)} {@y.to_fixed(1)}) scale({@scale.to_fixed(3)})"
 }

@@ -1,0 +1,35 @@
+.podium {
+  --portrait: 3.6em;
+  --toy: 2.4em;
+  position: absolute;
+  inset: 0;
+  display: grid;
+  place-content: center;
+  justify-items: center;
+  gap: 0.6em;
+  background: radial-gradient(#150f26f2 35%, #150f2690);
+  font-size: min(3.7cqh, 3cqw);
+  animation: appear 0.6s;
+}
+
+h2 { color: var(--brass); font-size: 2em; text-align: center; outline: none }
+ol { display: flex; align-items: end; gap: 0.4em; margin: 0; padding: 0; list-style: none }
+li { display: flex; flex-direction: column; align-items: center; gap: 0.3em; width: 7.4em; margin: 0 }
+.toys { display: flex; max-width: 100% }
+.record { color: var(--faded); font-size: 0.85rem }
+
+.step {
+  display: grid;
+  align-content: start;
+  width: 100%;
+  padding-top: 0.3em;
+  border-radius: 0.6em 0.6em 0 0;
+  background: var(--rider);
+  color: var(--night);
+  line-height: 1.3;
+  text-align: center;
+}
+.step strong { font-size: 1.2em }
+.step small { color: inherit; font-size: 0.9em }
+
+@keyframes appear { from { opacity: 0 } }

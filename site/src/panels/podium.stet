@@ -1,0 +1,48 @@
+// The result, which is shown over the carousel once it has stopped.
+import ../game
+import ../record
+import ../rules/board { Board }
+import ../rules/prizes { champions, place_of, prizes_of, score_of }
+import ../rules/seating { Rider }
+import ../scene/figures { Portrait }
+import ../scene/toys { Toy }
+
+pub view Podium(board: Board) {
+  <section class="podium" aria-label="The result">
+    <h2 tabindex="-1" autofocus>{verdict(champions(board))}</h2>
+    if board.brass_left() > 0 {
+      <p>"The music stopped with {board.brass_left()} brass still in the chute."</p>
+    }
+    <ol>
+      for rider in Rider.all.sorted_by(one => place_of(board, one)) {
+        score = score_of(board, rider)
+        <li class="rider-{rider.name}">
+          <div class="toys">
+            for prize in prizes_of(board, rider) { <Toy prize={prize}/> }
+          </div>
+          <Portrait rider={rider}/>
+          <div class="step" style.height="{9 - place_of(board, rider)}em">
+            <strong>{rider.label}</strong>
+            <span>"{score.points} points"</span>
+            <small>"{score.iron} iron"</small>
+          </div>
+        </li>
+      }
+    </ol>
+    <div class="row">
+      <button class="primary" on.click={game.start(game.random_ticket())}>"Ride again"</button>
+      <p class="record">"You've won {record.wins} of {record.rides.with_noun("ride", "rides")}."</p>
+    </div>
+  </section>
+}
+
+fn verdict(winners: [Rider]) -> Text {
+  match winners {
+    [] => "Nobody won a thing"
+    [:you] => "You win the ride!"
+    [rival] => "{rival.label} wins the ride"
+    else => "{winners.map(rider => rider.label).join(" and ")} share the win"
+  }
+}
+
+expect verdict([:you, :otto]) == "You and Otto share the win"

@@ -1,0 +1,62 @@
+import test_tabs { BrowserTab, becomes_true, css }
+import ../rules/board { Move }
+import ../visits { journal, open_ride }
+
+with test_tabs
+
+// Everyone stays put, and makes the same move on each pass.
+fn plain_moves(passes: Int, move: Move) -> List<Move> {
+  var moves = List<Move>()
+  for pass in 0..passes {
+    if pass % 4 == 0 { moves.grow_by(4, :stay) }
+    moves.push(move)
+  }
+
+  moves
+}
+
+fn play_to_the_end(tab: BrowserTab) {
+  loop {
+    expect becomes_true(60s, () => tab.is_visible(css(".controls.ready, .podium")))
+    if tab.is_visible(css(".podium")) { return }
+    tab.click(if tab.is_visible("Stay put") { "Stay put" } else { "Take one" })
+  }
+}
+
+test "the podium ranks the riders by their prizes" {
+  // Rings 2 and 10 go to Vesper, 19 to Otto, 8 to Mabel and 1 to you.
+  tab = open_ride(5, moves: plain_moves(19, :take_one))
+  expect tab.texts(css(".podium h2")) == ["Vesper wins the ride"]
+  expect tab.texts(css(".step strong")) == ["Vesper", "Otto", "Mabel", "You"]
+  expect tab.texts(css(".step span")) == ["7 points", "5 points", "3 points", "2 points"]
+  expect tab.texts(css(".step small")) == ["7 iron", "8 iron", "7 iron", "8 iron"]
+  tab.click("Ride again")
+  expect journal(tab).is_empty() and tab.is_visible("30 rings left, 5 brass")
+}
+
+test "the music stops on a ride where nobody reaches" {
+  tab = open_ride(5, moves: plain_moves(48, :let_go))
+  expect tab.is_visible("Nobody won a thing")
+  expect tab.is_visible("The music stopped with 5 brass still in the chute.")
+}
+
+test "a ticket counts once in your record, however often you ride it" {
+  set_time_limit(120s)
+
+  // You have ring 21 already, and ring 29 is the last brass.
+  tab = open_ride(11, moves: plain_moves(28, :take_one) + List.filled(4, Move.stay))
+  play_to_the_end(tab)
+  expect tab.is_visible("You win the ride!") and tab.is_visible("You've won 1 of 1 ride.")
+  tab.reload()
+  tab.click("New ride")
+  tab.type(css("dialog input"), "11")
+  tab.click("Climb on")
+  play_to_the_end(tab)
+  expect tab.is_visible("You've won 1 of 1 ride.")
+}
+
+test "a ride that a rival ends is recorded too" {
+  tab = open_ride(5, moves: plain_moves(18, :take_one))
+  play_to_the_end(tab)
+  expect tab.is_visible("You've won 0 of 1 ride.")
+}
