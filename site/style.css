@@ -38,7 +38,7 @@ h1, h2, h3, p { margin: 0 }
 .panel { padding: 0.7rem 0.85rem; border: 1px solid var(--edge); border-radius: var(--radius); background: var(--booth) }
 :where(.panel) h2 { font-size: 0.95rem }
 
-.toy { display: block; width: var(--toy); height: var(--toy) }
+.toy { display: block; min-width: 0; width: var(--toy); height: var(--toy) }
 
 /* The stage takes whatever height the chute and the buttons leave. */
 .stage {

@@ -5,6 +5,7 @@ import ./panels/journal { Journal }
 import ./panels/lap { LapSign }
 import ./panels/masthead { Masthead }
 import ./panels/podium { Podium }
+import ./panels/review { Review }
 import ./panels/riders { Queue, Shelf }
 import ./panels/rings { Rings }
 import ./rules/seating { Rider }
@@ -28,8 +29,12 @@ view Page() {
           if not @board.is_over() { <LapSign board={@board}/> }
           if game.has_ended { <Podium board={@board}/> }
         </div>
-        <Rings board={@board} chances={game.your_guesses}/>
-        <Controls/>
+        if game.has_ended {
+          <Review key={game.number} events={@board.events}/>
+        } else {
+          <Rings board={@board} chances={game.your_guesses}/>
+          <Controls/>
+        }
       </div>
       <div class="sideshow">
         <Shelf board={@board}/>

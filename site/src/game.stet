@@ -19,7 +19,7 @@ Saved is Json
 live saved = storage.slot("brass-ring-ride", Saved {}, on.outside_change: follow_other_tab())
 
 pub var number: Ticket = 1
-var moves: List<Move> = []
+pub var moves: List<Move> = []
 var ride = fresh_ride(1)
 var is_playing_out = false
 

@@ -28,3 +28,14 @@ pub fn take_turn(tab: BrowserTab, button: Str) {
 
 // Oldest first.
 pub fn journal(tab: BrowserTab) -> List<Text> { tab.texts(css(".journal li span")).reversed() }
+
+// Everyone stays put, and makes the same move on each pass.
+pub fn plain_moves(passes: Int, move: Move) -> List<Move> {
+  var moves = List<Move>()
+  for pass in 0..passes {
+    if pass % 4 == 0 { moves.grow_by(4, :stay) }
+    moves.push(move)
+  }
+
+  moves
+}

@@ -8,14 +8,16 @@
   justify-items: center;
   gap: 0.6em;
   background: radial-gradient(#150f26f2 35%, #150f2690);
+  backdrop-filter: blur(3px);
   font-size: min(3.7cqh, 3cqw);
   animation: appear 0.6s;
 }
 
-h2 { color: var(--brass); font-size: 2em; text-align: center; outline: none }
+h2 { color: var(--brass); font: 700 2em var(--font-heading); text-align: center; outline: none }
 ol { display: flex; align-items: end; gap: 0.4em; margin: 0; padding: 0; list-style: none }
 li { display: flex; flex-direction: column; align-items: center; gap: 0.3em; width: 7.4em; margin: 0 }
 .toys { display: flex; max-width: 100% }
+button { font-size: 0.95rem }
 .record { color: var(--faded); font-size: 0.85rem }
 
 .step {

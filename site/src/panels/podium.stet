@@ -31,7 +31,11 @@ pub view Podium(board: Board) {
     </ol>
     <div class="row">
       <button class="primary" on.click={game.start(game.random_ticket())}>"Ride again"</button>
-      <p class="record">"You've won {record.wins} of {record.rides.with_noun("ride", "rides")}."</p>
+      if record.rides > 0 {
+        <p class="record">
+          "You've won {record.wins} of {record.rides.with_noun("ride", "rides")}."
+        </p>
+      }
     </div>
   </section>
 }

@@ -1,19 +1,8 @@
 import test_tabs { BrowserTab, becomes_true, css }
 import ../rules/board { Move }
-import ../visits { journal, open_ride }
+import ../visits { journal, open_ride, plain_moves }
 
 with test_tabs
-
-// Everyone stays put, and makes the same move on each pass.
-fn plain_moves(passes: Int, move: Move) -> List<Move> {
-  var moves = List<Move>()
-  for pass in 0..passes {
-    if pass % 4 == 0 { moves.grow_by(4, :stay) }
-    moves.push(move)
-  }
-
-  moves
-}
 
 fn play_to_the_end(tab: BrowserTab) {
   loop {

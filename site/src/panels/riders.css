@@ -24,8 +24,8 @@ small { color: var(--faded); font-size: 0.75rem; line-height: 1.2 }
 .queue .active { border-color: var(--rider); background: var(--raised) }
 
 .horse { color: var(--faded) }
-.who { display: grid; flex: 1 }
-.who strong { display: flex; align-items: center; gap: 0.1rem; color: var(--rider) }
+.who { display: grid; flex: 1; grid-template-columns: minmax(0, 1fr) }
+.who strong { display: flex; align-items: center; gap: 0.2rem; color: var(--rider) }
 .figure { display: grid; justify-items: center }
 .figure b { font: 700 1.2rem / 1.2 var(--font-heading) }
 .iron b { color: #cdd4e2 }

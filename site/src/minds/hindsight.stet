@@ -1,0 +1,42 @@
+// Looking back on a finished ride, with nothing hidden.
+import ../rules/board { Event, Move }
+import ../rules/chute { Metal }
+import ../rules/seating { Rider }
+import ../rules/ticket { Ticket, replay }
+import ./guesses { guess }
+import ./rivals { temper }
+
+// `chances` start at the front of the chute, and the rider had seen the first `seen` of those
+// rings.
+pub data Mind { key rider: Rider, chances: List<F64>, seen: Int }
+
+pub data Hindsight { rings: List<Metal>, front: Int, latest: Event?, minds: List<Mind> }
+
+// How things stood after the first `step` moves. It's none until the ride is over.
+pub fn look_back(ticket: Ticket, moves: [Move], step: Int) -> Hindsight? {
+  if not 0 <= step <= moves.size { return none }
+  rings = try (try replay(ticket, moves)).opened_chute()
+  earlier = try replay(ticket, moves[..step])
+  minds = Rider.all.map(rider => {
+    view = earlier.view_for(rider)
+    Mind { rider, chances: guess(view, trust: temper(rider).trust), seen: view.peeked.size }
+  })
+
+  Hindsight { rings, front: earlier.board.front(), latest: earlier.board.events.last(), minds }
+}
+
+// What a rider knew of the two rings that a swap put within their reach.
+pub type Motive = saw_brass(ring: Int) | saw_iron(ring: Int) | blind(ring: Int)
+
+pub fn motive_for(event: Event, rings: [Metal]) -> Motive? {
+  :swapped(_, _, to) = event.deed else return none
+  in_line = event.front + to
+  if in_line >= rings.size { return none }
+  for ring in in_line..min(in_line + 2, event.seen_to) {
+    if rings[ring] == :brass { return :saw_brass(ring) }
+  }
+
+  if in_line < event.seen_to { :saw_iron(in_line) } else { :blind(in_line) }
+}
+
+expect look_back(3, [:peek, :stay], 1) is none
