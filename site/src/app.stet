@@ -1,5 +1,7 @@
+import widgets/shortcuts
 import widgets/tooltips
 import ./game
+import ./keys
 import ./panels/controls { Controls }
 import ./panels/journal { Journal }
 import ./panels/lap { LapSign }
@@ -13,6 +15,7 @@ import ./scene/carousel { Carousel }
 import ./scene/motion
 
 view Page() {
+  var listener = shortcuts.Listener()
   live board = game.yours.board
   live active: Rider? = if @board.is_over() {
     none
@@ -20,7 +23,14 @@ view Page() {
     motion.act?.event.rider else @board.mover()
   }
 
-  <div class="fair dark">
+  <div
+    class="fair dark"
+    on.keydown={
+      if not event.repeat and @listener.press(event, keys.commands) is some(move) {
+        game.make_move(move)
+      }
+    }
+  >
     <Masthead/>
     <main class="midway">
       <div class="ride">

@@ -44,7 +44,9 @@ view MoveIcon(move: Move) {
 }
 
 fn prompt(board: Board, is_your_turn: Bool) -> Text {
-  if not is_your_turn and board.events.last() is some(latest) { return narrate(latest) }
+  latest = board.events.last()
+    else return "You're first. Try a peek, then pick the horse that will meet the brass."
+  if not is_your_turn { return narrate(latest) }
   purse = "You have {board.iron_of(:you)} iron."
   match board.phase() {
     :trading => "Your trade. {purse} Which horse will meet the brass?"

@@ -1,15 +1,15 @@
 // Everything that has happened in the open, newest first.
 import ../rules/board { Event }
 import ../words { narrate }
+import ./help { Primer }
 
 pub view Journal(events: List<Event>) {
-  <section class="panel journal" aria-label="What everyone saw">
-    <h2>"What everyone saw"</h2>
+  <section class="panel journal">
     if events.is_empty() {
-      <p class="muted">
-        "Nothing yet. Watch for a rider who peeks and then pays to swap: they may have seen brass."
-      </p>
+      <h2>"Step right up"</h2>
+      <Primer/>
     } else {
+      <h2>"What everyone saw"</h2>
       <ol tabindex="0" aria-label="Moves so far">
         for age, entry in events.reversed() key events.size - age {
           <li

@@ -1,15 +1,21 @@
 // The title, and the buttons that aren't moves.
 import icons { Icon }
 import ./booth { Booth }
+import ./help { Help }
 
 pub view Masthead() {
   var is_at_booth = false
+  var shows_help = false
 
   <header class="masthead">
     <h1>"The Brass Ring Queue"</h1>
+    <button class="ghost" aria-label="How to ride" on.click={@shows_help = true}>
+      <Icon name={icons.book_open}/><span class="caption">"How to ride"</span>
+    </button>
     <button class="ghost" aria-label="New ride" on.click={@is_at_booth = true}>
       <Icon name={icons.ticket}/><span class="caption">"New ride"</span>
     </button>
   </header>
+  if @shows_help { <Help on.close={@shows_help = false}/> }
   if @is_at_booth { <Booth on.close={@is_at_booth = false}/> }
 }

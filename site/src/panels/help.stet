@@ -1,0 +1,54 @@
+// The rules, in full and in brief.
+import widgets/dialog
+import widgets/shortcuts
+import ../keys
+import ../rules/board { lap_count, peek_depth, peek_price, swap_price }
+import ../rules/chute { brass_count, ring_count }
+
+pub view Primer() {
+  <div class="rules">
+    <p>
+      <b>"Catch the brass. "</b>
+      "{brass_count} of the chute's {ring_count} rings are brass, and each wins the next prize on the shelf. The rest are iron, to spend."
+    </p>
+    <p>
+      <b>"Trade, then pass. "</b>
+      "On each lap, everyone may swap horses with a neighbor. Then horses 1 to 4 go by the rings."
+    </p>
+    <p>
+      <b>"Mind who's watching. "</b>
+      "What you see in a peek is private. But swap right after one, and your rivals will guess why."
+    </p>
+  </div>
+}
+
+pub view Help(on.close) {
+  <dialog.Dialog aria-label="The rules" on.close={on.close()}>
+    <div class="rules">
+      <h2 tabindex="-1" autofocus>"How to ride"</h2>
+      <Primer/>
+      <h3>"The small print"</h3>
+      <ul>
+        <li>
+          "A peek costs {peek_price} iron and shows the next {peek_depth} rings. It doesn't use up your trade or your pass."
+        </li>
+        <li>
+          "A swap can't be refused, and its {swap_price} iron goes to the rider you unseat. Horses 1 and 4 are neighbors too."
+        </li>
+        <li>"Later traders can undo your plans, so the order of trading moves round each lap."</li>
+        <li>
+          "One ring is a sure catch. Reach for two, and half the time you fumble, and both stay where they are."
+        </li>
+        <li>
+          "The ride ends with the last brass ring, or after {lap_count} laps. The most points win, and iron breaks a tie."
+        </li>
+        <li>
+          "The percentages come from the count, your peeks and how your rivals behave. They guess in the same way, so a bluff can fool them, or you."
+        </li>
+      </ul>
+      <h3>"Keys"</h3>
+      <shortcuts.Sheet commands={keys.commands}/>
+      <button class="primary" on.click={on.close()}>"Back to the ride"</button>
+    </div>
+  </dialog.Dialog>
+}
