@@ -1,5 +1,6 @@
 // The title, and the buttons that aren't moves.
 import icons { Icon }
+import ../options
 import ./booth { Booth }
 import ./help { Help }
 
@@ -9,6 +10,12 @@ pub view Masthead() {
 
   <header class="masthead">
     <h1>"The Brass Ring Queue"</h1>
+    <button class="ghost" aria-label="Sound" aria-pressed={options.has_sound} on.click={options.toggle_sound()}>
+      <Icon name={if options.has_sound { icons.volume_2 } else { icons.volume_x }}/><span class="caption">"Sound"</span>
+    </button>
+    <button class="ghost" aria-label="Quick" aria-pressed={options.is_quick} on.click={options.toggle_quick()}>
+      <Icon name={icons.fast_forward}/><span class="caption">"Quick"</span>
+    </button>
     <button class="ghost" aria-label="How to ride" on.click={@shows_help = true}>
       <Icon name={icons.book_open}/><span class="caption">"How to ride"</span>
     </button>

@@ -1,4 +1,6 @@
 // How far the carousel has turned, and the deed that's being acted out on it.
+import ../options
+import ../organ
 import ../rules/board { Event }
 import ./layout { cosine }
 
@@ -14,7 +16,8 @@ pub fn rest_at(angle: F64) {
 }
 
 pub fn act_out(event: Event) {
-  time = time_for(event)
+  time = options.paced(time_for(event))
+  organ.chime_for(event)
   if prefers_stillness() {
     @act = Act { event, progress: 1.0 }
     await sleep(time)
@@ -33,12 +36,15 @@ pub fn act_out(event: Event) {
 
 pub fn turn_to(angle: F64) {
   from = @spin
-  if from != angle and not prefers_stillness() {
+  if from == angle { return }
+  time = options.paced(850ms)
+  organ.play_bar(time)
+  if not prefers_stillness() {
     start = await Window.next_frame()
     var progress = 0.0
     while progress < 1.0 {
       @spin = from + (angle - from) * eased(progress)
-      progress = await next_progress(start, 850ms)
+      progress = await next_progress(start, time)
     }
   }
 
