@@ -1,4 +1,5 @@
-// The band organ. It plays a bar of its waltz for each turn of the carousel, and a chime for each deed.
+// The band organ. It plays a bar of its waltz for each turn of the carousel, and a chime for each
+// deed.
 import browser
 import ./options
 import ./rules/board { Event }
@@ -47,6 +48,7 @@ pub fn chime_for(event: Event) {
     :peeked => [86, 93]
     :stayed | :let_go => []
   }
+
   for place, pitch in pitches { play_note(pitch, 90ms * place, 0.1) }
 }
 
@@ -55,7 +57,8 @@ fn play_note(pitch: Int, delay: Duration, loudness: F64) {
   if @audio is none and window.supports("AudioContext") { @audio = AudioContext() }
   context = @audio else return
   start = context.current_time + F64(delay.ms()) / 1000.0
-  pipe = OscillatorNode(context, frequency: 440.0 * 2.0.pow(F64(pitch - 69) / 12.0), type: :triangle)
+  pipe =
+    OscillatorNode(context, frequency: 440.0 * 2.0.pow(F64(pitch - 69) / 12.0), type: :triangle)
   volume = GainNode(context)
   volume.gain.set_value_at_time(loudness, start)
   volume.gain.exponential_ramp_to_value_at_time(0.001, start + 0.6)

@@ -10,10 +10,21 @@ pub view Masthead() {
 
   <header class="masthead">
     <h1>"The Brass Ring Queue"</h1>
-    <button class="ghost" aria-label="Sound" aria-pressed={options.has_sound} on.click={options.toggle_sound()}>
-      <Icon name={if options.has_sound { icons.volume_2 } else { icons.volume_x }}/><span class="caption">"Sound"</span>
+    <button
+      class="ghost"
+      aria-label="Sound"
+      aria-pressed={options.has_sound}
+      on.click={options.toggle_sound()}
+    >
+      <Icon name={if options.has_sound { icons.volume_2 } else { icons.volume_x }}/>
+      <span class="caption">"Sound"</span>
     </button>
-    <button class="ghost" aria-label="Quick" aria-pressed={options.is_quick} on.click={options.toggle_quick()}>
+    <button
+      class="ghost"
+      aria-label="Quick"
+      aria-pressed={options.is_quick}
+      on.click={options.toggle_quick()}
+    >
       <Icon name={icons.fast_forward}/><span class="caption">"Quick"</span>
     </button>
     <button class="ghost" aria-label="How to ride" on.click={@shows_help = true}>

@@ -1,6 +1,6 @@
 // A ride is the public board and the hidden chute. The chute is private to this module, so the
 // rivals and the page learn about it only through `view_for` and `opened_chute`.
-import ./board { Board, Move, peek_depth, peek_price, swap_price }
+import ./board { Board, Move, lap_count, peek_depth, peek_price, swap_price, turns_per_lap }
 import ./chute { Chute, Metal, ring_count }
 import ./seating { Rider, Seating, Side, neighbor }
 
@@ -104,6 +104,29 @@ pub proof fn a_fumble_costs_only_the_turn(ride: Ride) {
   spec next = after(ride, :take_two, :slips)
   claim next.chute == ride.chute and next.board.winners == ride.board.winners
   claim every rider: Rider { next.board.iron_of(rider) == ride.board.iron_of(rider) }
+}
+
+pub proof fn rings_go_to_the_rider_who_took_them(ride: Ride, move: Move, grip: Grip) {
+  require ride.board.allows(move) and rings_removed(move, grip) > 0
+
+  spec rider = ride.board.mover()
+  spec next = after(ride, move, grip).board
+  spec rings = ride.chute.rings[ride.chute.taken..ride.chute.taken + rings_removed(move, grip)]
+  spec brass = rings.count(ring => ring == :brass)
+  claim next.winners.size == ride.board.winners.size + brass
+  claim every prize, winner in next.winners { winner == (ride.board.winners.get(prize) else rider) }
+  claim next.iron_of(rider) == ride.board.iron_of(rider) + rings.size - brass
+}
+
+// A ride has only so many turns, so together these say that it can't get stuck or go on forever.
+pub proof fn a_ride_moves_on(ride: Ride, move: Move, grip: Grip) {
+  spec next = after(ride, move, grip).board
+  claim ride.board.is_over() or ride.board.allows(:stay) or ride.board.allows(:let_go)
+  claim if ride.board.allows(move) { ride.board.turn < lap_count * turns_per_lap }
+  claim if ride.board.allows(move) {
+    next.turn == ride.board.turn + 1
+      or (move == :peek and next.turn == ride.board.turn and not next.allows(:peek))
+  }
 }
 
 fn after(take ride: Ride, move: Move, grip: Grip) -> Ride {
