@@ -42,3 +42,33 @@ test "the ride goes on when nothing can be saved" {
   take_turn(tab, "Stay put")
   expect tab.has_text(css(".prompt"), "Your pass.")
 }
+
+test "rivals who haven't peeked follow the one who has" {
+  // Ticket 8 has brass in ring 1, and Otto on the first horse.
+  tab = open_ride(8)
+  take_turn(tab, "Stay put")
+  expect journal(tab)[1..6] == [
+    "Mabel peeked at rings 1–6.",
+    "Mabel swapped with Otto, for horse 1.",
+    "Otto swapped with Mabel, for horse 1.",
+    "Vesper swapped with Otto, for horse 1.",
+    "Vesper took a brass ring!",
+  ]
+}
+
+test "a fumble leaves the chute as it was, and a reload doesn't undo it" {
+  tab = open_ride(11, moves: [:stay, :stay, :stay, :stay])
+  tab.click("Take two")
+  expect tab.is_visible("Fumbled!") and tab.count(css(".caught")) == 0
+  tab.reload()
+  expect journal(tab).last() == "You reached for two and fumbled."
+  expect tab.is_visible("30 rings left, 5 brass")
+}
+
+test "a firm grip takes two rings, in their order" {
+  tab = open_ride(3, moves: [:stay, :stay, :stay, :stay, :take_one])
+  tab.press("2")
+  expect journal(tab).last() == "You took iron, then brass!" and tab.count(css(".caught")) == 2
+  expect tab.is_visible("27 rings left, 4 brass")
+  expect tab.texts(css(".queue .rider-you b")) == ["2", "5", "2"]
+}
