@@ -17,6 +17,7 @@
   --popover: var(--booth);
   --muted: var(--raised);
   --muted-foreground: var(--faded);
+  --secondary: var(--raised);
   --accent: var(--raised);
   --border: var(--edge);
   --radius: 12px;

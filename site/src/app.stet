@@ -1,3 +1,4 @@
+import site
 import widgets/shortcuts
 import widgets/tooltips
 import ./game
@@ -13,6 +14,8 @@ import ./panels/rings { Rings }
 import ./rules/seating { Rider }
 import ./scene/carousel { Carousel }
 import ./scene/motion
+
+const config = site.Config { base: "./" }
 
 view Page() {
   var listener = shortcuts.Listener()

@@ -19,7 +19,9 @@
   white-space: normal;
   transition: background 0.2s, translate 0.1s;
 }
-.move:hover { background: #ffe09a; translate: 0 -1px }
+@media (hover: hover) {
+  .move:hover { background: #ffe09a; translate: 0 -1px }
+}
 .move:active { translate: 0 2px; box-shadow: none }
 .move[aria-disabled="true"] { background: var(--raised); color: var(--faded); box-shadow: none; translate: none; opacity: 1 }
 .move strong { display: flex; align-items: center; gap: 0.4rem; font-size: 0.95rem }

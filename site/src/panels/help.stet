@@ -13,7 +13,7 @@ pub view Primer() {
     </p>
     <p>
       <b>"Trade, then pass. "</b>
-      "On each lap, everyone may swap horses with a neighbor. Then horses 1 to 4 go by the rings."
+      "On each lap, everyone may swap horses with a neighbor. Then horses 1 to 4 go by, and each rider takes one ring, risks two or takes none."
     </p>
     <p>
       <b>"Mind who's watching. "</b>
@@ -23,7 +23,7 @@ pub view Primer() {
 }
 
 pub view Help(on.close) {
-  <dialog.Dialog aria-label="The rules" on.close={on.close()}>
+  <dialog.Dialog class="help" aria-label="The rules" on.close={on.close()}>
     <div class="rules">
       <h2 tabindex="-1" autofocus>"How to ride"</h2>
       <Primer/>
@@ -47,7 +47,7 @@ pub view Help(on.close) {
         </li>
       </ul>
       <h3>"Keys"</h3>
-      <shortcuts.Sheet commands={keys.commands}/>
+      <shortcuts.Sheet class="keys" commands={keys.commands}/>
       <button class="primary" on.click={on.close()}>"Back to the ride"</button>
     </div>
   </dialog.Dialog>
