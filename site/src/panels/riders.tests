@@ -1,5 +1,5 @@
 import test_tabs { css }
-import ../visits { open_ride }
+import ../visits { open_ride, plain_moves }
 
 with test_tabs
 
@@ -19,4 +19,16 @@ test "the queue and the shelf show what each rider has paid and won" {
   expect tab.attribute(css(".shelf .next .toy"), "aria-label") == "Tin drum"
   expect tab.texts(css(".lap-sign p")) == ["Lap 2 of 12 Trades"]
   expect tab.attribute(css(".order"), "aria-label") == "In this order: Mabel, Otto, Vesper, You"
+}
+
+test "the queue is in the order of the horses, and marks whose turn it is" {
+  tab = open_ride(3, moves: plain_moves(5, :take_one))
+  for horse, rider in ["otto", "you", "mabel", "vesper"] {
+    expect tab.attribute(css(".queue > .rider-{rider}"), "style") == "top: {25 * horse}%;"
+  }
+
+  expect tab.texts(css(".queue .active strong")) == ["You"]
+  expect tab.count(css(".order .done")) == 1 and tab.count(css(".done .rider-otto")) == 1
+  laps = List<Text>.filled(5, "lap 2") + List<Text>.filled(8, "lap 1")
+  expect tab.texts(css(".journal li small")) == laps
 }

@@ -32,6 +32,7 @@ test "the line and the count move up as rings are taken" {
   tab = open_ride(3, moves: [:stay, :stay, :stay, :stay, :take_one])
   expect tab.texts(css(".count")) == ["29 rings left, 5 brass"]
   expect tab.texts(css(".watchers span"))[0] == "2" and tab.count(css(".in-line .portrait")) == 3
+  expect tab.attribute(css("[data-ring='3']"), "style") == "translate: 100%;"
   for place, rider in ["you", "mabel", "vesper"] {
     expect tab.count(css("[data-ring='{place + 2}'] .portrait.rider-{rider}")) == 1
   }
