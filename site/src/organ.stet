@@ -53,7 +53,8 @@ pub fn chime_for(event: Event) {
 }
 
 fn play_note(pitch: Int, delay: Duration, loudness: F64) {
-  // After a reload, rivals may move before any click. Their notes would be held, and all sound at once.
+  // After a reload, rivals may move before any click. Their notes would be held, and all sound at
+  // once.
   if not options.has_sound or not window.navigator.user_activation.has_been_active { return }
   if @audio is none and window.supports("AudioContext") { @audio = AudioContext() }
   context = @audio else return
