@@ -31,6 +31,10 @@ pub data Event { rider: Rider, deed: Deed, lap: Int, phase: Phase, front: Int, s
 
 pub fn Event.wins_prize(self) -> Bool { @deed is :took(rings) and rings.has(:brass) }
 
+pub spec fn rings_in(event: Event) -> [Metal] {
+  if event.deed is :took(rings) { rings } else { [] }
+}
+
 pub type Iron = Int where it >= 0
 pub type Reach = Int where 0 <= it <= ring_count
 
@@ -48,6 +52,10 @@ pub type Board {
   // Each brass ring wins one prize, and no iron ring is made or lost.
   claim @winners.size == count_brass(@dispensed)
   claim @iron.sum() + @iron_spent_on_peeks == 4 * starting_iron + @dispensed.size - @winners.size
+  // The events tell of every ring that has left, in order, and of every peek and every turn.
+  claim @dispensed == @events.flat_map(rings_in)
+  claim @iron_spent_on_peeks == peek_price * @events.count(event => event.deed is :peeked)
+  claim @turn == @events.count(event => event.deed is not :peeked)
 
 pub fn Board.new(seating: Seating) -> Board { Board { seating } }
 
@@ -108,7 +116,7 @@ pub fn Board.peek(edit self) {
   proved require @allows(:peek)
 
   rider = @mover()
-  @record(:peeked)
+  @events.push(@event_for(:peeked))
   @iron[Int(rider)] -= peek_price
   @iron_spent_on_peeks += peek_price
   @seen_to[Int(rider)] = peek_end(@dispensed.size)
@@ -131,7 +139,8 @@ pub fn Board.swap(edit self, side: Side) {
 pub fn Board.collect(edit self, rings: [Metal]) {
   rider = @mover()
   brass = count_brass(rings)
-  @end_turn(:took(rings))
+  @events.push(@event_for(:took(rings)))
+  @turn += 1
   @dispensed.extend(rings)
   @winners.grow_by(brass, rider)
   @iron[Int(rider)] += rings.size - brass
@@ -143,19 +152,15 @@ pub fn Board.fumble(edit self) { @end_turn(:fumbled) }
 
 pub fn Board.let_go(edit self) { @end_turn(:let_go) }
 
+// Ends a turn on which no ring was taken.
 fn Board.end_turn(edit self, take deed: Deed) {
-  @record(deed)
+  proved require deed is not :peeked | :took(_)
+
+  @events.push(@event_for(deed))
   @turn += 1
 }
 
-fn Board.record(edit self, take deed: Deed) {
+fn Board.event_for(self, take deed: Deed) -> Event {
   rider = @mover()
-  @events.push(Event {
-    rider,
-    deed,
-    lap: @lap(),
-    phase: @phase(),
-    front: @front(),
-    seen_to: @seen_by(rider),
-  })
+  Event { rider, deed, lap: @lap(), phase: @phase(), front: @front(), seen_to: @seen_by(rider) }
 }

@@ -1,6 +1,6 @@
 // A ride is the public board and the hidden chute. The chute is private to this module, so the
 // rivals and the page learn about it only through `view_for` and `opened_chute`.
-import ./board { Board, Move, lap_count, peek_depth, peek_price, swap_price, turns_per_lap }
+import ./board { Board, Deed, Move, lap_count, peek_depth, peek_price, swap_price, turns_per_lap }
 import ./chute { Chute, Metal, ring_count }
 import ./seating { Rider, Seating, Side, neighbor }
 
@@ -116,6 +116,39 @@ pub proof fn rings_go_to_the_rider_who_took_them(ride: Ride, move: Move, grip: G
   claim next.winners.size == ride.board.winners.size + brass
   claim every prize, winner in next.winners { winner == (ride.board.winners.get(prize) else rider) }
   claim next.iron_of(rider) == ride.board.iron_of(rider) + rings.size - brass
+}
+
+// The rivals, the journal and the review all go by the events. Each move adds one, which says who
+// did what, and leaves the earlier ones as they were.
+pub proof fn an_event_tells_what_happened(ride: Ride, move: Move, grip: Grip) {
+  require ride.board.allows(move)
+
+  spec board = ride.board
+  spec events = after(ride, move, grip).board.events
+  claim events.size == board.events.size + 1 and events[..board.events.size] == board.events
+  claim events.last() is some(event)
+    and event.rider == board.mover()
+    and event.lap == board.lap()
+    and event.phase == board.phase()
+    and event.front == ride.chute.taken
+    and event.seen_to == board.seen_by(board.mover())
+    and is_true_of(event.deed, ride, move, grip)
+}
+
+spec fn is_true_of(deed: Deed, ride: Ride, move: Move, grip: Grip) -> Bool {
+  (riders, front) = (ride.board.seating.riders, ride.chute.taken)
+  match deed {
+    :peeked => move == :peek
+    :swapped(other, from, to) => move is :swap(side)
+      and to == neighbor(from, side)
+      and riders[from] == ride.board.mover()
+      and riders[to] == other
+    :stayed => move == :stay
+    :took(rings) =>
+      rings.size > 0 and rings == ride.chute.rings[front..front + rings_removed(move, grip)]
+    :fumbled => move == :take_two and grip == :slips
+    :let_go => move == :let_go
+  }
 }
 
 // A ride has only so many turns, so together these say that it can't get stuck or go on forever.

@@ -41,3 +41,23 @@ test "the last ring in the chute can't be taken as two" {
   expect not ride.play(:take_two, :firm) and ride.play(:take_one, :slips)
   expect ride.board.is_over()
 }
+
+test "the events tell who did what, where the chute stood and how far they had seen" {
+  var ride = ride_with_brass_at([1, 2, 10, 20, 29])
+  play_all(edit ride, [:peek, :swap(:ahead), :stay, :stay, :stay, :take_two, :peek])
+  expect ride.play(:take_two, :slips)
+  play_all(edit ride, [:let_go, :take_two, :stay])
+  expect ride.board.events.map(event => (event.rider, event.deed, event.front, event.seen_to)) == [
+    (:you, :peeked, 0, 0),
+    (:you, :swapped(:vesper, 0, 3), 0, 6),
+    (:mabel, :stayed, 0, 0),
+    (:otto, :stayed, 0, 0),
+    (:vesper, :stayed, 0, 0),
+    (:vesper, :took([:iron, :brass]), 0, 0),
+    (:mabel, :peeked, 2, 0),
+    (:mabel, :fumbled, 2, 8),
+    (:otto, :let_go, 2, 0),
+    (:you, :took([:brass, :iron]), 2, 6),
+    (:mabel, :stayed, 4, 8),
+  ]
+}
