@@ -162,7 +162,8 @@ pub proof fn a_ride_moves_on(ride: Ride, move: Move, grip: Grip) {
   }
 }
 
-fn after(take ride: Ride, move: Move, grip: Grip) -> Ride {
+// The ride as a move would leave it. Claims use this, since they can't call `play`.
+pub fn after(take ride: Ride, move: Move, grip: Grip) -> Ride {
   _ = ride.play(move, grip)
   ride
 }

@@ -3,34 +3,64 @@
 import random { Rng }
 import ./board { Move }
 import ./chute { Chute }
-import ./ride { Grip, Ride }
+import ./ride { Grip, Ride, after }
 import ./seating { Seating }
 
 pub type Ticket = Int where 1 <= it <= 99_999, "Enter a number from 1 to 99999."
 
 pub const fumble_chance = 0.5
 
+// A ticket has many streams of luck, and no two uses share one. The shuffles have stream 0, and
+// each turn has two more, so a rival's whims say nothing of how their grip will hold.
+type Luck = grip | whims
+
+fn stream_number(luck: Luck, turn: Size) -> Int { 2 * turn + 1 + Int(luck) }
+
+pub proof fn no_luck_is_shared(luck: Luck, turn: Size, other_luck: Luck, other_turn: Size) {
+  claim stream_number(luck, turn) != 0
+  claim if stream_number(luck, turn) == stream_number(other_luck, other_turn) {
+    luck == other_luck and turn == other_turn
+  }
+}
+
 pub fn fresh_ride(ticket: Ticket) -> Ride {
   var rng = random.new(ticket)
   Ride(Chute.shuffled(edit rng), Seating.shuffled(edit rng))
 }
 
-// Each turn has two streams of luck, so a rival's whims say nothing of how their grip will hold.
 fn grip_on(ticket: Ticket, turn: Size) -> Grip {
-  var rng = random.stream(ticket, 2 * turn + 1)
+  claim before random.stream(seed, number) {
+    seed == ticket and number == stream_number(:grip, turn)
+  }
+
+  var rng = random.stream(ticket, stream_number(:grip, turn))
   if rng.chance(fumble_chance) { :slips } else { :firm }
 }
 
-pub fn whims_on(ticket: Ticket, turn: Size) -> Rng { random.stream(ticket, 2 * turn + 2) }
+pub fn whims_on(ticket: Ticket, turn: Size) -> Rng {
+  claim identical(result, random.stream(ticket, stream_number(:whims, turn)))
+
+  random.stream(ticket, stream_number(:whims, turn))
+}
 
 pub fn play(ticket: Ticket, edit ride: Ride, move: Move) -> Bool {
+  claim result == (old ride).board.allows(move)
+
+  // The grip is this turn's own, whoever reaches and whatever has been played so far.
+  claim ride == after(old ride, move, grip_on(ticket, old ride.board.turn))
+
   ride.play(move, grip_on(ticket, ride.board.turn))
 }
 
 // Returns none if one of the moves breaks the rules.
 pub fn replay(ticket: Ticket, moves: [Move]) -> Ride? {
+  // The review relies on this, since it steps through the moves and the events together.
+  claim if result is some(replayed) { replayed.board.events.size == moves.size }
+
   var ride = fresh_ride(ticket)
-  for move in moves {
+  for played, move in moves {
+    invariant ride.board.events.size == played
+
     if not play(ticket, edit ride, move) { return none }
   }
 
