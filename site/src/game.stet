@@ -1,8 +1,7 @@
 // The ride that's being played. It's saved after every move.
 import json { Json }
 import storage
-import ./minds/guesses { guess }
-import ./minds/rivals { choose }
+import ./minds/rivals { beliefs, choose }
 import ./record
 import ./rules/board { Move }
 import ./rules/prizes { champions }
@@ -25,7 +24,7 @@ var is_playing_out = false
 
 // The page is drawn from your view, so it can't show more than you know.
 pub live yours = @ride.view_for(:you)
-pub live your_guesses = guess(@yours)
+pub live your_guesses = beliefs(@yours)
 
 pub live has_ended = @ride.board.is_over() and not @is_playing_out
 

@@ -3,8 +3,7 @@ import ../rules/board { Event, Move }
 import ../rules/chute { Metal }
 import ../rules/seating { Rider }
 import ../rules/ticket { Ticket, replay }
-import ./guesses { guess }
-import ./rivals { temper }
+import ./rivals { beliefs }
 
 // `chances` start at the front of the chute, and the rider had seen the first `seen` of those
 // rings.
@@ -14,12 +13,24 @@ pub data Hindsight { rings: List<Metal>, front: Int, latest: Event?, minds: List
 
 // How things stood after the first `step` moves. It's none until the ride is over.
 pub fn look_back(ticket: Ticket, moves: [Move], step: Int) -> Hindsight? {
+  claim if result is some(moment) {
+    replay(ticket, moves) is some(finished) and finished.opened_chute() == moment.rings
+  }
+
+  // Each rider is shown with what they believed at the time.
+  claim if result is some(moment) {
+    replay(ticket, moves[..step]) is some(then) and moment.minds.size == 4 and every rider: Rider {
+      mind = moment.minds[Int(rider)]
+      mind.rider == rider and identical(mind.chances, beliefs(then.view_for(rider)))
+    }
+  }
+
   if not 0 <= step <= moves.size { return none }
   rings = try (try replay(ticket, moves)).opened_chute()
   earlier = try replay(ticket, moves[..step])
   minds = Rider.all.map(rider => {
     view = earlier.view_for(rider)
-    Mind { rider, chances: guess(view, trust: temper(rider).trust), seen: view.peeked.size }
+    Mind { rider, chances: beliefs(view), seen: view.peeked.size }
   })
 
   Hindsight { rings, front: earlier.board.front(), latest: earlier.board.events.last(), minds }

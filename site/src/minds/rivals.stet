@@ -25,19 +25,22 @@ pub table temper(rider: Rider) -> Temper {
   :vesper => Temper { trust: 1.0, curiosity: 0.55, daring: -0.02, bluffing: 0.3 }
 }
 
+// A rider's guesses, with the trust that their temper gives them. A rival acts on these, and the
+// page shows these.
+pub fn beliefs(view: View) -> List<F64> { guess(view, trust: temper(view.rider).trust) }
+
 pub fn choose(view: View, luck: Rng) -> Move {
   require not view.board.is_over()
   claim view.board.allows(result)
 
+  // Every move is weighed by the rider's own beliefs, which are the ones that the review shows.
+  claim before wants_peek(weighed) { identical(weighed.chances, beliefs(view)) }
+  claim before worth(weighed, _) { identical(weighed.chances, beliefs(view)) }
+
   var whims = copy luck
   nature = temper(view.rider)
   board = view.board
-  outlook = Outlook {
-    rider: view.rider,
-    board,
-    seating: board.seating,
-    chances: guess(view, trust: nature.trust),
-  }
+  outlook = Outlook { rider: view.rider, board, seating: board.seating, chances: beliefs(view) }
 
   if board.allows(:peek) and wants_peek(outlook) and whims.chance(nature.curiosity) { return :peek }
 

@@ -3,6 +3,7 @@ import ../rules/prizes { champions }
 import ../rules/ride { Ride }
 import ../rules/samples { play_all, ride_with_brass_at }
 import ../rules/ticket { Ticket, fresh_ride, play, whims_on }
+import ./hindsight { look_back }
 
 fn next_move(ride: Ride) -> Move { choose(ride.view_for(ride.board.mover()), random.new(1)) }
 
@@ -59,4 +60,29 @@ test "thinking wins clearly more rides than always taking one ring" {
   }
 
   expect thinking * 2 > plodding * 3
+}
+
+test "Mabel and Otto, who never bluff, make the best trade by the guesses that the review shows" {
+  trades = [Move.stay, Move.swap(:ahead), Move.swap(:behind)]
+  for ticket in 1..=20 {
+    var ride = fresh_ride(ticket), views = List<View>(), moves = List<Move>()
+    while not ride.board.is_over() {
+      view = ride.view_for(ride.board.mover())
+      move = choose(view, whims_on(ticket, ride.board.turn))
+      expect play(ticket, edit ride, move)
+      views.push(view)
+      moves.push(move)
+    }
+
+    for step, move in moves {
+      (rider, board) = (views[step].rider, views[step].board)
+      if rider is :you | :vesper or not trades.has(move) { continue }
+      shown = look_back(ticket, moves, step) else panic("the ride is over")
+      chances = shown.minds[Int(rider)].chances
+      outlook = Outlook { rider, board, seating: board.seating, chances }
+      for other in trades {
+        expect not board.allows(other) or worth(outlook, other) <= worth(outlook, move)
+      }
+    }
+  }
 }

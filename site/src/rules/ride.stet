@@ -26,6 +26,7 @@ pub fn Ride.play(edit self, move: Move, grip: Grip) -> Bool {
   claim if not result { identical(self, old self) }
   claim @chute.rings == old @chute.rings
   claim if result { @chute.taken == old @chute.taken + rings_removed(move, grip) }
+  claim if result { @board.events.size == old @board.events.size + 1 }
   claim move is :swap(_) or @board.seating == old @board.seating
 
   // Nobody comes to see further down the chute, except by a peek of their own.

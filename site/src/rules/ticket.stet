@@ -45,6 +45,7 @@ pub fn whims_on(ticket: Ticket, turn: Size) -> Rng {
 
 pub fn play(ticket: Ticket, edit ride: Ride, move: Move) -> Bool {
   claim result == (old ride).board.allows(move)
+  claim if result { ride.board.events.size == old ride.board.events.size + 1 }
 
   // The grip is this turn's own, whoever reaches and whatever has been played so far.
   claim ride == after(old ride, move, grip_on(ticket, old ride.board.turn))
