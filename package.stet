@@ -7,4 +7,10 @@ limits site
   // Everything else goes by a rider's `beliefs`, so what's shown is what's acted on.
   only site/src/minds/rivals may use site/src/minds/guesses.guess
 
+  // Every new move goes through turns.stet, whose proof keeps your peeks from the rivals.
+  only site/src/minds/turns may use site/src/rules/ticket.play, site/src/minds/rivals.choose
+
+  // Every grip is the one that the ticket decides.
+  only site/src/rules/ticket may use site/src/rules/ride.Ride.play, site/src/rules/ride.after
+
 ui site/

@@ -1,11 +1,12 @@
 // The ride that's being played. It's saved after every move.
 import json { Json }
 import storage
-import ./minds/rivals { beliefs, choose }
+import ./minds/rivals { beliefs }
+import ./minds/turns { play_for_rival, play_for_you }
 import ./record
 import ./rules/board { Move }
 import ./rules/prizes { champions }
-import ./rules/ticket { Ticket, fresh_ride, play, replay, whims_on }
+import ./rules/ticket { Ticket, fresh_ride, replay }
 import ./scene/layout { resting_spin }
 import ./scene/motion
 
@@ -63,15 +64,13 @@ fn resume(from: Saved, delay: Duration) {
 action play_on(your_move: Move?, delay: Duration) {
   restart if running
 
-  if your_move is some(move) { await play_out(move) }
+  if your_move is some(move) and play_for_you(@number, edit @ride, move) { await play_out(move) }
   await sleep(delay)
-  while not @ride.board.is_over() and @ride.board.mover() != :you {
-    await play_out(choose(@ride.view_for(@ride.board.mover()), whims_on(@number, @ride.board.turn)))
-  }
+  while play_for_rival(@number, edit @ride) is some(move) { await play_out(move) }
 }
 
+// Saves the move that has just been made, and shows it on the carousel.
 fn play_out(move: Move) {
-  if not play(@number, edit @ride, move) { panic("only allowed moves are played out") }
   @moves.push(move)
   @saved.set(Saved { ticket: @number, moves: @moves })
   if @ride.board.is_over() { record.add(@number, champions(@ride.board).has(:you)) }

@@ -1,5 +1,8 @@
 import test_tabs { css, open_tab, wait }
+import ./minds/rivals { choose }
+import ./rules/ticket { play, whims_on }
 import ./visits { journal, open_ride, take_turn, wait_for_your_turn }
+import ./words { narrate }
 
 with test_tabs
 
@@ -71,4 +74,28 @@ test "a firm grip takes two rings, in their order" {
   expect journal(tab).last() == "You took iron, then brass!" and tab.count(css(".caught")) == 2
   expect tab.is_visible("27 rings left, 4 brass")
   expect tab.texts(css(".queue .rider-you b")) == ["2", "5", "2"]
+}
+
+test "on the page, rivals move by their own views, though you peek whenever you can" {
+  set_time_limit(120s)
+  ticket = each(3, 5, 8)
+  tab = open_ride(ticket)
+  tab.click("Quick")
+  var expected = fresh_ride(ticket)
+  while expected.board.lap() < 2 {
+    (mover, turn) = (expected.board.mover(), expected.board.turn)
+    if mover != :you {
+      expect play(ticket, edit expected, choose(expected.view_for(mover), whims_on(ticket, turn)))
+      continue
+    }
+
+    wait_for_your_turn(tab)
+    expect journal(tab) == expected.board.events.map(narrate)
+    for (key, move) in [("p", Move.peek), ("s", Move.stay), ("2", Move.take_two)] {
+      if play(ticket, edit expected, move) {
+        tab.press(key)
+        break
+      }
+    }
+  }
 }

@@ -12,7 +12,13 @@ pub type Ride { chute: Chute, pub readonly board: Board }
   claim @board.dispensed == @chute.rings[..@chute.taken]
 
 // All that one rider knows. `peeked` has the rings that they've seen in the chute, from the front.
-pub data View { rider: Rider, board: Board, peeked: List<Metal> }
+// Only `view_for` makes one, and no other module can change it.
+pub type View {
+  pub readonly rider: Rider,
+  pub readonly board: Board,
+  pub readonly peeked: List<Metal>,
+}
+  claim @peeked.size == max(@board.seen_by(@rider) - @board.front(), 0)
 
 pub fn Ride.new(take chute: Chute, seating: Seating) -> Ride {
   require chute.taken == 0
@@ -73,11 +79,34 @@ pub fn Ride.opened_chute(self) -> List<Metal>? {
   if @board.is_over() { @chute.rings } else { none }
 }
 
+// The rides have the same public board, and differ only in rings that this rider hasn't peeked at.
+pub spec fn look_alike(one: Ride, another: Ride, rider: Rider) -> Bool {
+  seen = one.board.seen_by(rider)
+  identical(one.board, another.board) and one.chute.rings[..seen] == another.chute.rings[..seen]
+}
+
+pub proof fn a_view_hides_every_unseen_ring(one: Ride, another: Ride, rider: Rider) {
+  require look_alike(one, another, rider)
+  claim identical(one.view_for(rider), another.view_for(rider))
+}
+
 // Take two rides that look the same to a rider, however their chutes differ. They still look the
 // same after someone else has peeked, so nothing of what that peek showed can reach this rider.
 pub proof fn a_peek_is_private(one: Ride, another: Ride, rider: Rider, grip: Grip) {
   require identical(one.view_for(rider), another.view_for(rider)) and one.board.mover() != rider
   claim after(one, :peek, grip).view_for(rider) == after(another, :peek, grip).view_for(rider)
+}
+
+// Nor can any later move leak it. Two rides go on looking alike to a rider until that rider peeks,
+// or someone takes a ring in which they differ.
+pub proof fn no_move_leaks_a_ring(one: Ride, another: Ride, rider: Rider, move: Move, grip: Grip) {
+  require look_alike(one, another, rider) and (move != :peek or one.board.mover() != rider)
+
+  spec next = after(one, move, grip)
+  spec other_next = after(another, move, grip)
+  claim if next.board.dispensed == other_next.board.dispensed {
+    look_alike(next, other_next, rider)
+  }
 }
 
 pub proof fn a_peek_is_paid_for(ride: Ride, grip: Grip) {

@@ -46,11 +46,14 @@ pub fn whims_on(ticket: Ticket, turn: Size) -> Rng {
 pub fn play(ticket: Ticket, edit ride: Ride, move: Move) -> Bool {
   claim result == (old ride).board.allows(move)
   claim if result { ride.board.events.size == old ride.board.events.size + 1 }
-
-  // The grip is this turn's own, whoever reaches and whatever has been played so far.
-  claim ride == after(old ride, move, grip_on(ticket, old ride.board.turn))
+  claim ride == played(ticket, old ride, move)
 
   ride.play(move, grip_on(ticket, ride.board.turn))
+}
+
+// The grip is this turn's own, whoever reaches and whatever has been played so far.
+pub spec fn played(ticket: Ticket, ride: Ride, move: Move) -> Ride {
+  after(ride, move, grip_on(ticket, ride.board.turn))
 }
 
 // Returns none if one of the moves breaks the rules.
