@@ -28,6 +28,7 @@ pub fn Ride.new(take chute: Chute, seating: Seating) -> Ride {
 
 // Makes a move for the rider whose turn it is. Returns false if the rules don't allow it.
 pub fn Ride.play(edit self, move: Move, grip: Grip) -> Bool {
+  claim never panics
   claim result == (old @board).allows(move)
   claim if not result { identical(self, old self) }
   claim @chute.rings == old @chute.rings
@@ -64,6 +65,7 @@ spec fn rings_removed(move: Move, grip: Grip) -> Int {
 }
 
 pub fn Ride.view_for(self, rider: Rider) -> View {
+  claim never panics
   claim result.rider == rider and result.board == @board
   claim result.peeked.size == max(@board.seen_by(rider) - @chute.taken, 0)
   claim every depth, ring in result.peeked { ring == @chute.rings[@chute.taken + depth] }
@@ -75,6 +77,7 @@ pub fn Ride.view_for(self, rider: Rider) -> View {
 // The whole load, which is shown only once the ride is over.
 pub fn Ride.opened_chute(self) -> List<Metal>? {
   claim (result is not none) == @board.is_over()
+  claim if result is some(rings) { rings == @chute.rings }
 
   if @board.is_over() { @chute.rings } else { none }
 }
@@ -128,6 +131,50 @@ pub proof fn a_swap_is_paid_for(ride: Ride, side: Side, grip: Grip) {
   claim next.seating.riders[neighbor(horse, side)] == rider and next.seating.riders[horse] == other
   claim next.iron_of(rider) == ride.board.iron_of(rider) - swap_price
   claim next.iron_of(other) == ride.board.iron_of(other) + swap_price
+  claim every bystander: Rider {
+    if bystander != rider and bystander != other {
+      next.iron_of(bystander) == ride.board.iron_of(bystander)
+        and next.seating.horse_of(bystander) == ride.board.seating.horse_of(bystander)
+    }
+  }
+}
+
+// Only your own peek or swap can cost you iron, and a prize that's been won stays won.
+pub proof fn nobody_is_robbed(ride: Ride, move: Move, grip: Grip, rider: Rider) {
+  spec board = ride.board
+  spec next = after(ride, move, grip).board
+  claim next.iron_of(rider) >= board.iron_of(rider)
+    or (rider == board.mover() and move is :peek | :swap(_))
+  claim every prize, winner in board.winners { next.winners.get(prize) == winner }
+}
+
+// These have README.md's numbers, and not the constants, so that a slip in one of those shows.
+pub proof fn turns_go_as_advertised(ride: Ride) {
+  spec board = ride.board
+  spec lap = board.turn / 8
+  spec place = board.turn % 8
+  claim board.is_over() == (lap >= 12 or not ride.chute.rings[ride.chute.taken..].has(:brass))
+  claim if place < 4 {
+    board.phase() == :trading and Int(board.mover()) == (lap + place) % 4
+  } else {
+    board.phase() == :passing and board.mover() == board.seating.riders[place - 4]
+  }
+}
+
+pub proof fn moves_are_allowed_as_advertised(ride: Ride, side: Side) {
+  require not ride.board.is_over()
+
+  spec board = ride.board
+  spec is_trading = board.phase() == :trading
+  spec can_pay = board.iron_of(board.mover()) >= 2
+  spec rings_left = 30 - ride.chute.taken
+  claim board.allows(:stay) == is_trading and board.allows(:swap(side)) == (is_trading and can_pay)
+  claim board.allows(:take_one) != is_trading and board.allows(:let_go) != is_trading
+  claim board.allows(:take_two) == (not is_trading and rings_left >= 2)
+
+  // Nobody is sold a peek that would show them nothing new.
+  claim board.allows(:peek)
+    == (can_pay and ride.view_for(board.mover()).peeked.size < min(6, rings_left))
 }
 
 pub proof fn a_fumble_costs_only_the_turn(ride: Ride) {

@@ -58,6 +58,9 @@ pub spec fn played(ticket: Ticket, ride: Ride, move: Move) -> Ride {
 
 // Returns none if one of the moves breaks the rules.
 pub fn replay(ticket: Ticket, moves: [Move]) -> Ride? {
+  // The moves come from storage, so they could be anything.
+  claim never panics
+
   // The review relies on this, since it steps through the moves and the events together.
   claim if result is some(replayed) { replayed.board.events.size == moves.size }
 
