@@ -14,10 +14,27 @@ pub table Prize | label: Str    | points: Int {
 pub data Score { points: Int, iron: Int }
 
 pub fn prizes_of(board: Board, rider: Rider) -> List<Prize> {
+  claim every prize: Prize {
+    result.has(prize) == (board.winners.get(Int(prize)) == rider)
+  }
+
   Prize.all.filter(prize => board.winners.get(Int(prize)) == rider)
 }
 
+// These are README.md's numbers, and not the table's, so that a slip in that shows.
+spec fn points_won(board: Board, rider: Rider) -> Int {
+  range_list(0, 5)
+    .sum(brass => if board.winners.get(brass) == rider { [2, 3, 3, 4, 5][brass] } else { 0 })
+}
+
+spec fn is_ahead(board: Board, rider: Rider, other: Rider) -> Bool {
+  lead = points_won(board, rider) - points_won(board, other)
+  lead > 0 or (lead == 0 and board.iron_of(rider) > board.iron_of(other))
+}
+
 pub fn score_of(board: Board, rider: Rider) -> Score {
+  claim result.points == points_won(board, rider) and result.iron == board.iron_of(rider)
+
   Score { points: prizes_of(board, rider).sum(prize => prize.points), iron: board.iron_of(rider) }
 }
 
@@ -26,6 +43,8 @@ fn Score.beats(self, other: Score) -> Bool { (@points, @iron) > (other.points, o
 
 // Counts from 1. Riders who are level on both points and iron share a place.
 pub fn place_of(board: Board, rider: Rider) -> Int {
+  claim result == 1 + Rider.all.count(other => is_ahead(board, other, rider))
+
   spec points = score_of(board, rider).points
   claim if result == 1 {
     every other: Rider { score_of(board, other).points <= points }
@@ -40,5 +59,9 @@ pub fn place_of(board: Board, rider: Rider) -> Int {
 
 // Nobody wins a ride without winning a prize.
 pub fn champions(board: Board) -> List<Rider> {
+  claim every rider: Rider {
+    result.has(rider) == (board.winners.has(rider) and place_of(board, rider) == 1)
+  }
+
   Rider.all.filter(rider => board.winners.has(rider) and place_of(board, rider) == 1)
 }
