@@ -2,7 +2,7 @@
 // takes and swaps and their own peeks.
 import ../rules/board { Board, Event }
 import ../rules/chute { count_brass }
-import ../rules/ride { View }
+import ../rules/ride { Ride, View, unseen_brass_adds_up }
 import ../rules/seating { Rider }
 import ./odds { brass_chances }
 
@@ -16,6 +16,23 @@ pub fn guess(view: View, trust: F64 = 1.0) -> List<F64> {
   unseen_brass = view.board.brass_left() - count_brass(view.peeked)
   certain = view.peeked.map(ring => if ring == :brass { 1.0 } else { 0.0 })
   certain + brass_chances(weights[view.peeked.size..], unseen_brass)
+}
+
+// A guess of 0% or 100% is always right, and a ring that the rider has peeked at gets one of those.
+pub proof fn a_certain_guess_is_true(ride: Ride, rider: Rider, trust: F64, depth: Size) {
+  require depth < ride.board.rings_left()
+
+  spec view = ride.view_for(rider)
+  claim if guess(view, trust: trust) returns chances {
+    chances.size == ride.hidden().size
+      and (if chances[depth] >= 1.0 { ride.hidden()[depth] == :brass })
+      and (if chances[depth] <= 0.0 { ride.hidden()[depth] == :iron })
+      and (if depth < view.peeked.size { chances[depth] == 0.0 or chances[depth] == 1.0 })
+  }
+
+  unseen_brass_adds_up(ride, rider)
+  spec unseen = ride.hidden()[view.peeked.size..]
+  prove if depth >= view.peeked.size { ride.hidden()[depth] == unseen[depth - view.peeked.size] }
 }
 
 // The riders whose deeds have hinted that this ring is brass.

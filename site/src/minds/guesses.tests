@@ -77,3 +77,20 @@ test "guesses add up to the brass that's left, and never rule out the truth" (
     }
   }
 }
+
+test "no amount of bluffing makes a guess certain" {
+  // Ring 2 is iron, and nobody takes it. All but Vesper peek, and fight over the second horse.
+  var ride = ride_with_brass_at([8, 9, 10, 20, 29])
+  while not ride.board.is_over() {
+    mover = ride.board.mover()
+    trade: Move = match ride.board.seating.horse_of(mover) {
+      0 => :swap(:behind)
+      2 => :swap(:ahead)
+      else => :stay
+    }
+
+    if mover != :vesper { _ = ride.play(:peek, :firm) }
+    expect ride.play(trade, :firm) or ride.play(:stay, :firm) or ride.play(:let_go, :firm)
+    for chance in guess(ride.view_for(:vesper)) { expect 0.0 < chance < 1.0 }
+  }
+}

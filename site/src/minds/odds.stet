@@ -1,16 +1,26 @@
 // Counting, for rings of which exactly so many are brass.
 
+// Enough hints about one ring would round its chance to 1, which would pass for having seen it.
+const least_doubt = 1e-12
+
 // The chance that each ring is brass. A way of placing the brass is as likely as the product of its
 // rings' weights, so suspecting one ring makes the others a little less likely.
 pub fn brass_chances(weights: [F64], brass: Size) -> List<F64> {
   require brass <= weights.size
+  claim result.size == weights.size
+
+  // Only the count can make a ring certain, whatever the weights are.
+  claim every chance in result {
+    (chance <= 0.0) == (brass == 0) and (chance >= 1.0) == (brass == weights.size)
+  }
 
   if brass == 0 { return List.filled(weights.size, 0.0) }
   if brass == weights.size { return List.filled(weights.size, 1.0) }
   total = weight_of_placings(weights, brass)
   List.filled_by(weights.size, at => {
     others = weights[..at] + weights[at + 1..]
-    weights[at] * weight_of_placings(others, brass - 1) / total
+    share = weights[at] * weight_of_placings(others, brass - 1) / total
+    share.clamp(least_doubt, 1.0 - least_doubt)
   })
 }
 

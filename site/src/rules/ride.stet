@@ -1,7 +1,7 @@
 // A ride is the public board and the hidden chute. The chute is private to this module, so the
 // rivals and the page learn about it only through `view_for` and `opened_chute`.
 import ./board { Board, Deed, Move, lap_count, peek_depth, peek_price, swap_price, turns_per_lap }
-import ./chute { Chute, Metal, ring_count }
+import ./chute { Chute, Metal, count_brass, ring_count }
 import ./seating { Rider, Seating, Side, neighbor }
 
 // How a reach for two rings would turn out. No other move depends on it.
@@ -19,6 +19,8 @@ pub type View {
   pub readonly peeked: List<Metal>,
 }
   claim @peeked.size == max(@board.seen_by(@rider) - @board.front(), 0)
+  // The brass that the rider hasn't seen fits among the rings that they haven't seen.
+  claim 0 <= @board.brass_left() - count_brass(@peeked) <= @board.rings_left() - @peeked.size
 
 pub fn Ride.new(take chute: Chute, seating: Seating) -> Ride {
   require chute.taken == 0
@@ -80,6 +82,16 @@ pub fn Ride.opened_chute(self) -> List<Metal>? {
   claim if result is some(rings) { rings == @chute.rings }
 
   if @board.is_over() { @chute.rings } else { none }
+}
+
+// The rings that are still in the chute, from the front. Only a claim can ask for them.
+pub spec fn Ride.hidden(self) -> [Metal] { @chute.rings[@chute.taken..] }
+
+// Counting works: the brass that a rider can't account for is in the rings that they haven't seen.
+pub proof fn unseen_brass_adds_up(ride: Ride, rider: Rider) {
+  spec peeked = ride.view_for(rider).peeked
+  claim peeked == ride.hidden()[..peeked.size]
+  claim count_brass(ride.hidden()[peeked.size..]) == ride.board.brass_left() - count_brass(peeked)
 }
 
 // The rides have the same public board, and differ only in rings that this rider hasn't peeked at.
