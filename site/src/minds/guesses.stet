@@ -59,6 +59,8 @@ fn suspicions(board: Board, watcher: Rider, trust: F64) -> List<F64> {
 // Everyone sees who pays for a peek. So a deed says a lot about rings that its rider has seen, and
 // a swap that's made blind passes for no more than a hunch.
 fn tells(event: Event) -> List<Tell> {
+  claim if event.deed is :peeked { result.is_empty() }
+
   if event.deed is :swapped(_, _, to) and event.front + to >= event.seen_to {
     return [Tell { ring: event.front + to, factor: 1.3 }]
   }

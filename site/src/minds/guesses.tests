@@ -1,4 +1,4 @@
-import ../rules/board { Move }
+import ../rules/board { Deed, Move }
 import ../rules/ride { Grip }
 import ../rules/samples { play_all, ride_with_brass_at }
 
@@ -92,5 +92,40 @@ test "no amount of bluffing makes a guess certain" {
     if mover != :vesper { _ = ride.play(:peek, :firm) }
     expect ride.play(trade, :firm) or ride.play(:stay, :firm) or ride.play(:let_go, :firm)
     for chance in guess(ride.view_for(:vesper)) { expect 0.0 < chance < 1.0 }
+  }
+}
+
+// What a deed hints at, once ten rings have left the chute.
+fn hints(deed: Deed, seen_to: Int) -> List<(Int, F64)> {
+  event = Event { rider: :otto, deed, lap: 3, phase: :trading, front: 10, seen_to }
+  tells(event).map(tell => (tell.ring, tell.factor))
+}
+
+test "a deed hints at rings that its rider had seen, and a blind swap only at the one in line" {
+  expect hints(:swapped(:you, 1, 2), 14) == [(12, 6.0), (13, 1.8), (11, 0.2)]
+  expect hints(:swapped(:you, 1, 2), 13) == [(12, 6.0), (11, 0.2)]
+  expect hints(:swapped(:you, 1, 2), 12) == [(12, 1.3)]
+  expect hints(:swapped(:you, 0, 3), 6) == [(13, 1.3)]
+  expect hints(:fumbled, 12) == [(10, 0.2), (11, 3.0)]
+  expect hints(:fumbled, 11) == [(10, 0.2)]
+  expect hints(:fumbled, 10).is_empty()
+  expect hints(:took([:iron]), 12) == [(11, 0.2)]
+  expect hints(:took([:iron]), 11).is_empty()
+  expect hints(:took([:brass]), 16).is_empty()
+  expect hints(:took([:iron, :iron]), 16).is_empty()
+  expect hints(:let_go, 11) == [(10, 0.1)]
+  expect hints(:let_go, 10).is_empty()
+  expect hints(:stayed, 16).is_empty()
+  expect hints(:peeked, 14).is_empty()
+}
+
+test "a hint follows its ring up the chute, and fools everyone but the rider who gave it" {
+  var ride = ride_with_brass_at([8, 9, 10, 20, 29])
+  play_all(edit ride, [:stay, :peek, :swap(:behind), :stay, :stay, :take_one])
+  for watcher in Rider.all {
+    weights = if watcher == :mabel { [1.0, 1.0, 1.0, 1.0] } else { [0.2, 6.0, 1.8, 1.0] }
+    for depth, weight in weights {
+      expect is_near(suspicions(ride.board, watcher, 1.0)[depth], weight)
+    }
   }
 }

@@ -21,7 +21,10 @@ pub fn look_back(ticket: Ticket, moves: [Move], step: Int) -> Hindsight? {
   claim if result is some(moment) {
     replay(ticket, moves[..step]) is some(then) and moment.minds.size == 4 and every rider: Rider {
       mind = moment.minds[Int(rider)]
-      mind.rider == rider and identical(mind.chances, beliefs(then.view_for(rider)))
+      view = then.view_for(rider)
+      mind.rider == rider
+        and mind.seen == view.peeked.size
+        and identical(mind.chances, beliefs(view))
     }
   }
 
@@ -40,10 +43,19 @@ pub fn look_back(ticket: Ticket, moves: [Move], step: Int) -> Hindsight? {
 pub type Motive = saw_brass(ring: Int) | saw_iron(ring: Int) | blind(ring: Int)
 
 pub fn motive_for(event: Event, rings: [Metal]) -> Motive? {
+  claim match result {
+    some(:saw_brass(ring)) => ring < event.seen_to and rings.get(ring) == :brass
+    some(:saw_iron(ring)) => ring < event.seen_to and rings.get(ring) == :iron
+    some(:blind(ring)) => event.seen_to <= ring < rings.size
+    none => true
+  }
+
   :swapped(_, _, to) = event.deed else return none
   in_line = event.front + to
   if in_line >= rings.size { return none }
   for ring in in_line..min(in_line + 2, event.seen_to) {
+    invariant ring == in_line or rings[in_line] == :iron
+
     if rings[ring] == :brass { return :saw_brass(ring) }
   }
 
