@@ -14,8 +14,9 @@ const iron_worth = 0.08
 const cost_of_telling = 0.13
 
 // `trust` is how much they read into others' deeds, and `curiosity` is how often they buy a peek
-// that would be useful. `daring` is their taste for taking two, and `bluffing` is how often they
-// swap for show after a peek.
+// that would be useful. `daring` is their taste for taking two, and `bluffing` is their taste for
+// swapping for show after a peek. A peek and a bluff on the same turn go by the same whim, so such
+// a peek is followed by a bluff `bluffing / curiosity` of the time.
 pub data Temper { trust: F64, curiosity: F64, daring: F64, bluffing: F64 }
 
 pub table temper(rider: Rider) -> Temper {

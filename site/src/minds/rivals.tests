@@ -86,3 +86,52 @@ test "Mabel and Otto, who never bluff, make the best trade by the guesses that t
     }
   }
 }
+
+test "Mabel always peeks, Otto seldom does, and only Vesper swaps when she has seen no brass" {
+  // These are out of 1,000 rides, and the rivals trade in this order.
+  (stays, usual_peeks, usual_bluffs) = each((1, 1000, 0), (2, 250, 0), (3, 550, 300))
+  var blind = ride_with_brass_at([10, 12, 15, 20, 29])
+  play_all(edit blind, List.filled(stays, Move.stay))
+  var informed = copy blind
+  play_all(edit informed, [:peek])
+
+  rider = blind.board.mover()
+  var peeks = 0, bluffs = 0
+  for ticket in 1..=1000 {
+    whims = whims_on(ticket, blind.board.turn)
+    if choose(blind.view_for(rider), whims) != :peek { continue }
+    peeks += 1
+    if choose(informed.view_for(rider), whims) is :swap(_) { bluffs += 1 }
+  }
+
+  for (count, usual) in [(peeks, usual_peeks), (bluffs, usual_bluffs)] {
+    expect if usual is 0 | 1000 { count == usual } else { (count - usual).abs() < 50 }
+  }
+}
+
+test "Otto nearly always risks two rings unseen, and Mabel mostly doesn't" {
+  var passes = [0; 4], reaches = [0; 4]
+  for ticket in 1..=60 {
+    for event in ride_out(ticket, true).board.events {
+      if event.phase != :passing or event.deed is :peeked or event.seen_to > event.front {
+        continue
+      }
+
+      passes[Int(event.rider)] += 1
+      if event.deed is :fumbled | :took([_, _]) { reaches[Int(event.rider)] += 1 }
+    }
+  }
+
+  expect 100 * reaches[Int(Rider.otto)] / passes[Int(Rider.otto)] > 80
+  expect 100 * reaches[Int(Rider.mabel)] / passes[Int(Rider.mabel)] < 50
+}
+
+// The proofs say nothing of a choice that panics, which would leave the ride stuck.
+test "a rival finds a move however oddly the ride has gone" (ticket: Ticket, tries: [Move; 200]) {
+  var ride = fresh_ride(ticket)
+  for move in tries {
+    if play(ticket, edit ride, move) and not ride.board.is_over() {
+      expect ride.board.allows(next_move(ride))
+    }
+  }
+}
