@@ -1,5 +1,5 @@
 import test_tabs { css }
-import ../visits { journal, open_ride, take_turn, wait_for_your_turn }
+import ../visits { journal, open_ride, plain_moves, take_turn, wait_for_your_turn }
 
 with test_tabs
 
@@ -45,4 +45,15 @@ test "a double click makes one move, even when the next turn is yours too" {
   wait_for_your_turn(tab)
   expect journal(tab).size == 12
     and tab.is_visible("Your pass. You have 4 iron. Ring 1 is in reach.")
+}
+
+test "on a later lap, the trades count from the front of the chute" {
+  // Four rings have gone, which leaves 4 brass among 26.
+  tab = open_ride(11, moves: plain_moves(4, :take_one) + [:stay, :stay, :stay])
+  expect tab.texts(css(".move small")) == [
+    "Pay 2 iron to see up to ring 10, then choose.",
+    "Pay 2 iron for horse 4, in line for ring 8: 15% brass.",
+    "Keep horse 1, in line for ring 5: 15% brass.",
+    "Pay 2 iron for horse 2, in line for ring 6: 15% brass.",
+  ]
 }

@@ -1,5 +1,5 @@
-import test_tabs { css }
-import ../visits { open_ride, take_turn }
+import test_tabs { css, wait }
+import ../visits { journal, open_ride, plain_moves, take_turn }
 
 with test_tabs
 
@@ -36,4 +36,22 @@ test "the line and the count move up as rings are taken" {
   for place, rider in ["you", "mabel", "vesper"] {
     expect tab.count(css("[data-ring='{place + 2}'] .portrait.rider-{rider}")) == 1
   }
+}
+
+test "nothing of a rival's peek shows while it's acted out, or afterward" {
+  // Mabel peeks and sees brass in ring 1, and no ring is taken in these three seconds.
+  tab = open_ride(8)
+  tab.click("Stay put")
+  for _ in 0..15 {
+    wait(200ms)
+    expect tab.count(css(".ring .unknown")) == 10
+  }
+
+  expect journal(tab)[1] == "Mabel peeked at rings 1–6."
+}
+
+test "on a later lap, the marks are on the rings that were seen and wanted" {
+  tab = open_ride(11, moves: plain_moves(4, :take_one) + [:peek, :swap(:behind), :stay, :stay])
+  expect tab.count(css(".watchers .dot")) == 6 and tab.count(css("[data-ring='10'] .dot")) == 1
+  expect tab.count(css(".slot .tell")) == 1 and tab.count(css("[data-ring='7'] .tell")) == 1
 }
