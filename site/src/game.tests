@@ -39,6 +39,28 @@ test "a second tab follows the ride, and takes over if the first is closed" {
   expect second.is_visible("Stay put")
 }
 
+test "a second tab leaves the rivals to the tab that's playing" {
+  first = open_ride(3)
+  second = open_tab("/")
+  first.click("Swap with Otto")
+  wait(1s)
+  expect first.is_visible("Trade you!")
+  expect journal(second) == ["You swapped with Otto, for horse 1."]
+}
+
+test "two tabs that open on a rival's turn play the same ride as one tab does" {
+  alone = open_ride(3, moves: [:stay])
+  wait_for_your_turn(alone)
+  expected = journal(alone)
+  alone.close()
+
+  tabs = [open_ride(3, moves: [:stay]), open_ride(3, moves: [:stay])]
+  for tab in tabs {
+    wait_for_your_turn(tab)
+    expect journal(tab) == expected
+  }
+}
+
 test "the ride goes on when nothing can be saved" {
   tab = open_ride(3)
   tab.set_storage_full(true)

@@ -49,3 +49,16 @@ test "a ride that a rival ends is recorded too" {
   play_to_the_end(tab)
   expect tab.is_visible("You've won 0 of 1 ride.")
 }
+
+test "a shared win counts as a win, beside the other tickets in your record" {
+  // Ring 30 is the last brass, and it brings you level with Mabel on both points and iron.
+  tab = open_ride(172, moves: plain_moves(29, :take_one))
+  tab.store(
+    :local,
+    "brass-ring-record",
+    `[{"ticket":5,"is_win":false},{"ticket":900,"is_win":true}]`,
+  )
+  play_to_the_end(tab)
+  expect tab.is_visible("You and Mabel share the win")
+    and tab.is_visible("You've won 2 of 3 rides.")
+}
