@@ -49,6 +49,7 @@ pub fn choose(view: View, luck: Rng) -> Move {
   var best: Move = if board.phase() == :trading { :stay } else { :let_go }
   var best_worth = worth(outlook, best)
   for move in [Move.swap(:ahead), Move.swap(:behind), Move.take_one, Move.take_two] {
+    // Doing nothing is always allowed, and only an allowed move replaces it.
     invariant board.allows(best)
 
     if not board.allows(move) { continue }

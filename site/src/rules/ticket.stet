@@ -65,9 +65,7 @@ pub fn replay(ticket: Ticket, moves: [Move]) -> Ride? {
   claim if result is some(replayed) { replayed.board.events.size == moves.size }
 
   var ride = fresh_ride(ticket)
-  for played, move in moves {
-    invariant ride.board.events.size == played
-
+  for move in moves {
     if not play(ticket, edit ride, move) { return none }
   }
 
