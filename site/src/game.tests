@@ -1,7 +1,7 @@
 import test_tabs { css, open_tab, wait }
 import ./minds/rivals { choose }
 import ./rules/ticket { play, whims_on }
-import ./visits { journal, open_ride, take_turn, wait_for_your_turn }
+import ./visits { held_ticket, journal, open_ride, take_turn, wait_for_your_turn }
 import ./words { narrate }
 
 with test_tabs
@@ -10,6 +10,13 @@ test "nothing happens until you've made the first move" {
   tab = open_tab("/")
   wait(20s)
   expect journal(tab).is_empty() and not tab.is_disabled("Stay put")
+}
+
+test "your first ticket is still yours after a reload" {
+  tab = open_tab("/")
+  ticket = held_ticket(tab)
+  tab.reload()
+  expect held_ticket(tab) == ticket
 }
 
 test "a reload in the middle of the rivals' turns carries on from there" {

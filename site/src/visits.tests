@@ -26,6 +26,14 @@ pub fn take_turn(tab: BrowserTab, button: Str) {
   wait_for_your_turn(tab)
 }
 
+// What the booth says of the ticket that you hold.
+pub fn held_ticket(tab: BrowserTab) -> Text {
+  tab.click("New ride")
+  words = tab.texts(css("dialog p"))[0]
+  tab.click("Cancel")
+  words
+}
+
 // Oldest first.
 pub fn journal(tab: BrowserTab) -> List<Text> { tab.texts(css(".journal li span")).reversed() }
 
