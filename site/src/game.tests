@@ -1,4 +1,4 @@
-import test_tabs { css, open_tab, wait }
+import test_tabs { css, open_blank_tab, open_tab, wait }
 import ./minds/rivals { choose }
 import ./rules/ticket { play, whims_on }
 import ./visits { held_ticket, journal, open_ride, take_turn, wait_for_your_turn }
@@ -17,6 +17,38 @@ test "your first ticket is still yours after a reload" {
   ticket = held_ticket(tab)
   tab.reload()
   expect held_ticket(tab) == ticket
+}
+
+type Step = look | peek | stay | wait_for_rivals | take_one | erase_elsewhere | new_ride
+
+test "however you came by your ride, a reload and a second tab both have it" {
+  set_time_limit(120s)
+  tab = open_blank_tab()
+  found: Str? = each(none, some(`{}`), some(`{"ticket":3,"moves":["take_two"]}`))
+  if found is some(text) { tab.store(:local, "brass-ring-ride", text) }
+  tab.visit("/")
+  tab.set_frame_rate(2)
+  for step in Step.all {
+    match step {
+      :look => wait(1s)
+      :peek => tab.click("Peek")
+      :stay => tab.click("Stay put")
+      :wait_for_rivals => wait_for_your_turn(tab)
+      :take_one => tab.click("Take one")
+      :erase_elsewhere => tab.store(:local, "brass-ring-ride", `{}`)
+      :new_ride => {
+        tab.click("New ride")
+        tab.click("Climb on")
+      }
+    }
+
+    shown = (held_ticket(tab), journal(tab))
+    second = open_tab("/")
+    expect (held_ticket(second), journal(second)) == shown
+    second.close()
+    tab.reload()
+    expect (held_ticket(tab), journal(tab)) == shown
+  }
 }
 
 test "a reload in the middle of the rivals' turns carries on from there" {
