@@ -55,10 +55,16 @@ fn resume(from: Saved, delay: Duration) {
   replayed = replay(@number, from.moves)
   @moves = if replayed is none { [] } else { from.moves }
   @ride = replayed else fresh_ride(@number)
+
+  // A new ticket is yours at once. But a ride that can't be read may be a newer version's, so only
+  // a move replaces that.
+  if from.ticket is none and not @saved.is_unreadable { save() }
   @is_playing_out = false
   motion.rest_at(resting_spin(@ride.board))
   play_on(none, delay)
 }
+
+fn save() { @saved.set(Saved { ticket: @number, moves: @moves }) }
 
 // Plays your move, if there is one, and then the rivals' until it's your turn.
 action play_on(your_move: Move?, delay: Duration) {
@@ -72,7 +78,7 @@ action play_on(your_move: Move?, delay: Duration) {
 // Saves the move that has just been made, and shows it on the carousel.
 fn play_out(move: Move) {
   @moves.push(move)
-  @saved.set(Saved { ticket: @number, moves: @moves })
+  save()
   if @ride.board.is_over() { record.add(@number, champions(@ride.board).has(:you)) }
 
   @is_playing_out = true

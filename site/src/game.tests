@@ -67,6 +67,25 @@ test "a saved ride that breaks the rules starts again" {
   expect journal(tab) == ["You peeked at rings 1–6."]
 }
 
+test "a saved ride that can't be read is left alone until you move" {
+  newer = `{"ticket":3,"moves":["dance"]}`
+  tab = open_blank_tab()
+  tab.store(:local, "brass-ring-ride", newer)
+  tab.visit("/")
+  wait(10s)
+  expect tab.stored(:local, "brass-ring-ride") == newer
+  take_turn(tab, "Peek")
+  tab.reload()
+  expect journal(tab) == ["You peeked at rings 1–6."]
+}
+
+test "two tabs agree on one new ticket when the ride is erased" {
+  tabs = [open_ride(3), open_tab("/")]
+  tabs[0].store(:local, "brass-ring-ride", `{}`)
+  wait(10s)
+  expect held_ticket(tabs[0]) == held_ticket(tabs[1])
+}
+
 test "a second tab follows the ride, and takes over if the first is closed" {
   first = open_ride(3)
   second = open_tab("/")
