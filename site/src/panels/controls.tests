@@ -1,4 +1,4 @@
-import test_tabs { css }
+import test_tabs { css, wait }
 import ../visits { journal, open_ride, plain_moves, take_turn, wait_for_your_turn }
 
 with test_tabs
@@ -45,6 +45,18 @@ test "a double click makes one move, even when the next turn is yours too" {
   wait_for_your_turn(tab)
   expect journal(tab).size == 12
     and tab.is_visible("Your pass. You have 4 iron. Ring 1 is in reach.")
+}
+
+test "an unhurried double click on Stay put doesn't go on to take two" {
+  stays: List<Move> = [:stay, :stay, :stay]
+  tab = open_ride(11, moves: stays + [:stay, :let_go, :let_go, :let_go, :let_go] + stays)
+  tab.set_reduced_motion(true)
+  tab.click("Quick")
+  tab.click("Stay put")
+  wait(300ms)
+  tab.pointer_down()
+  tab.pointer_up()
+  expect journal(tab)[11..] == ["You stayed put."]
 }
 
 test "on a later lap, the trades count from the front of the chute" {
