@@ -1,4 +1,5 @@
-import test_tabs { css, wait }
+import test_tabs { becomes_true, css, wait }
+import ../rules/board { Move }
 import ../visits { journal, open_ride, plain_moves, take_turn, wait_for_your_turn }
 
 with test_tabs
@@ -57,6 +58,28 @@ test "an unhurried double click on Stay put doesn't go on to take two" {
   tab.pointer_down()
   tab.pointer_up()
   expect journal(tab)[11..] == ["You stayed put."]
+}
+
+test "after any move, the buttons rest for as long as a double click can take" {
+  // The next turn is yours too, whether you trade last for horse 1, or pass last and trade first.
+  last_trade = plain_moves(4, :let_go) + List.filled(3, Move.stay)
+  last_pass = [Move.swap(:ahead)][..] + plain_moves(15, :let_go)[1..]
+  (ticket, moves, button) = each(
+    (11, last_trade, "Peek"),
+    (11, last_trade, "Stay put"),
+    (3, last_trade, "Swap with Otto"),
+    (11, last_pass, "Take one"),
+    (11, last_pass, "Take two"),
+    (11, last_pass, "Let it go by"),
+  )
+  tab = open_ride(ticket, moves: moves)
+  tab.set_frame_rate(60)
+  tab.set_reduced_motion(each(true, false))
+  tab.click("Quick")
+  tab.click(button)
+  expect not becomes_true(480ms, () => tab.is_visible(css(".controls.ready")))
+  wait_for_your_turn(tab)
+  expect journal(tab).size == moves.size + 1
 }
 
 test "on a later lap, the trades count from the front of the chute" {
