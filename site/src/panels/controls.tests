@@ -61,6 +61,8 @@ test "an unhurried double click on Stay put doesn't go on to take two" {
 }
 
 test "after any move, the buttons rest for as long as a double click can take" {
+  set_time_limit(120s)
+
   // The next turn is yours too, whether you trade last for horse 1, or pass last and trade first.
   last_trade = plain_moves(4, :let_go) + List.filled(3, Move.stay)
   last_pass = [Move.swap(:ahead)][..] + plain_moves(15, :let_go)[1..]
@@ -73,7 +75,7 @@ test "after any move, the buttons rest for as long as a double click can take" {
     (11, last_pass, "Let it go by"),
   )
   tab = open_ride(ticket, moves: moves)
-  tab.set_frame_rate(60)
+  tab.set_frame_rate(20)
   tab.set_reduced_motion(each(true, false))
   tab.click("Quick")
   tab.click(button)

@@ -4,6 +4,9 @@ import ../organ
 import ../rules/board { Event }
 import ./layout { cosine }
 
+// Your own move takes at least this long, since the same button may have another move on it next.
+const double_click_time = 500ms
+
 // `progress` runs from 0 to 1.
 pub data Act { event: Event, progress: F64 }
 
@@ -16,7 +19,8 @@ pub fn rest_at(angle: F64) {
 }
 
 pub fn act_out(event: Event) {
-  time = options.paced(time_for(event))
+  least = if event.rider == :you { double_click_time } else { 0s }
+  time = max(options.paced(time_for(event)), least)
   organ.chime_for(event)
   if prefers_stillness() {
     @act = Act { event, progress: 1.0 }
