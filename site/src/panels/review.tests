@@ -1,4 +1,4 @@
-import test_tabs { BrowserTab, css }
+import test_tabs { BrowserTab, css, role, wait }
 import ../rules/board { Move }
 import ../visits { open_ride, plain_moves }
 
@@ -21,6 +21,15 @@ test "the review shows the true chute, and what your swap gave away" {
   expect tab.count(css(".seen")) == 6 and tab.count(css(".rider-you .seen")) == 6
   tab.click("Earlier move")
   expect bar(tab, "you", 3) == "100" and bar(tab, "vesper", 3) == "17"
+}
+
+test "the keyboard can read a guess off its bar" {
+  tab = review_after([:peek, :swap(:behind)])
+
+  // The focus starts on the verdict. Then come "Ride again", your row, Mabel's and Otto's.
+  for key in ["tab", "tab", "tab", "tab", "right", "right"] { tab.press(key) }
+  wait(1s)
+  expect tab.texts(role(:tooltip)) == ["Ring 3: 75%"]
 }
 
 test "the review says what lay behind a swap" {
