@@ -40,6 +40,26 @@ test "keys make no moves behind the rules" {
   expect journal(tab).is_empty() and not tab.is_visible(role(:dialog))
 }
 
+test "Tab and the right arrow reach everything that has a tooltip" {
+  set_time_limit(120s)
+  tab = open_ride(3, moves: plain_moves(each(0, 5, 21), :take_one))
+  with_tip = css("[data-tip]:focus")
+  var reached = 0
+  tab.focus("New ride")
+  for _ in 0..20 {
+    tab.press("tab")
+    if tab.is_focused("Sound") { break }
+    var last_tip: Text? = none
+    while tab.count(with_tip) == 1 and tab.attribute(with_tip, "data-tip") != last_tip {
+      last_tip = tab.attribute(with_tip, "data-tip")
+      reached += 1
+      tab.press("right")
+    }
+  }
+
+  expect reached == tab.count(css("[data-tip]")) and reached > 0
+}
+
 test "the ride and its review fit a small phone" {
   tab = open_ride(3, moves: plain_moves(each(0, 21), :take_one))
   tab.resize(340, 700)
