@@ -48,6 +48,7 @@ pub view Help(on.close) {
       </ul>
       <h3>"Keys"</h3>
       <shortcuts.Sheet class="keys" commands={keys.commands}/>
+      <p>"To read about a ring, a prize or a guess, Tab to its row and use the arrow keys."</p>
       <button class="primary" on.click={on.close()}>"Back to the ride"</button>
     </div>
   </dialog.Dialog>

@@ -10,10 +10,14 @@ header small { color: var(--faded); font-size: 0.75rem }
 .truth text { fill: var(--cream); font-size: 10px; text-anchor: middle }
 
 .mind { display: grid; grid-template-columns: 2.4rem minmax(0, 1fr) }
-.mind svg { width: 100%; height: 2.15rem }
+.mind svg { width: 100%; height: 2.15rem; overflow: visible }
 .well { fill: #ffffff10 }
 .bar { fill: var(--rider); transition: y 0.3s, height 0.3s }
 .seen { fill: var(--cream) }
+
+/* An outline would be stretched with the drawing. */
+.mind g { outline: none }
+.mind g:focus-visible .well { stroke: var(--brass); stroke-width: 4; vector-effect: non-scaling-stroke }
 
 .caption { font-size: 0.9rem; text-align: center }
 .scrubber { display: flex; align-items: center; gap: 0.25rem }

@@ -6,6 +6,7 @@ import ../rules/board { Event }
 import ../rules/chute { ring_count }
 import ../scene/figures { Portrait }
 import ../words { narrate, percent }
+import ./tips { TipRow, tab_index }
 
 pub view Review(events: List<Event>) {
   // The first swap is where the guesses begin to get interesting.
@@ -64,6 +65,8 @@ view Truth(moment: Hindsight) {
 }
 
 view Beliefs(mind: Mind, front: Int) {
+  live row = TipRow { name: "guess-{mind.rider.name}", size: mind.chances.size }
+
   <div class="mind rider-{mind.rider.name}">
     <Portrait rider={mind.rider}/>
     <svg
@@ -79,6 +82,9 @@ view Beliefs(mind: Mind, front: Int) {
           role="img"
           aria-label={label}
           data-tip={label}
+          id={@row.id_at(depth)}
+          tabindex={tab_index(depth)}
+          on.keydown={@row.move_focus(depth, event)}
         >
           <rect class="well" width="8" height="100"/>
           <rect

@@ -4,6 +4,7 @@ import ../rules/prizes { Prize, prizes_of, score_of }
 import ../rules/seating { Rider }
 import ../scene/figures { Portrait }
 import ../scene/toys { Toy }
+import ./tips { TipRow, tab_index }
 
 table reputation(rider: Rider) -> Str {
   :you    => "New at the fair"
@@ -13,13 +14,18 @@ table reputation(rider: Rider) -> Str {
 }
 
 pub view Shelf(board: Board) {
+  live row = TipRow { name: "prize", size: Prize.all.size }
+
   <ol class="panel shelf" aria-label="Prizes, in the order that brass wins them">
-    for prize in Prize.all {
-      winner = board.winners.get(Int(prize))
+    for place, prize in Prize.all key place {
+      winner = board.winners.get(place)
       <li
-        class.next={Int(prize) == board.winners.size and not board.is_over()}
+        class.next={place == board.winners.size and not board.is_over()}
         class.won={winner is not none}
         data-tip={prize.label}
+        id={@row.id_at(place)}
+        tabindex={tab_index(place)}
+        on.keydown={@row.move_focus(place, event)}
       >
         <span class="picture"><Toy prize={prize}/></span>
         if winner is some(rider) {

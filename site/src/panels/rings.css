@@ -22,6 +22,7 @@ header { display: flex; flex-wrap: wrap; align-items: baseline; justify-content:
 }
 
 .slot { position: absolute; display: grid; justify-items: center; width: 10%; margin: 0; transition: translate 0.5s ease-in-out }
+.slot:focus-visible { border-radius: 8px; outline-offset: -2px }
 .in-line { height: 2.4rem }
 .watchers { display: flex; align-items: center; gap: 2px; margin-top: 0.25rem; color: var(--faded); font-size: 0.72rem }
 .tells { position: absolute; top: 2.2rem; left: calc(50% + min(1.45rem, 30%)); display: grid }

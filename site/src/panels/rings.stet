@@ -4,10 +4,13 @@ import ../rules/board { Board }
 import ../rules/seating { Rider }
 import ../scene/figures { Portrait }
 import ../words { names, percent }
+import ./tips { TipRow, tab_index }
 
 const rings_shown = 10
 
 pub view Rings(board: Board, chances: List<F64>) {
+  live row = TipRow { name: "slot", size: min(chances.size, rings_shown) }
+
   <section class="panel" aria-label="The chute">
     <header>
       <h2 class="count">
@@ -21,14 +24,14 @@ pub view Rings(board: Board, chances: List<F64>) {
       </p>
     </header>
     <ol class="chute">
-      for depth in 0..min(chances.size, rings_shown) key board.front() + depth {
-        <Slot board={board} depth={depth} chance={chances[depth]}/>
+      for depth in 0..@row.size key board.front() + depth {
+        <Slot board={board} row={@row} depth={depth} chance={chances[depth]}/>
       }
     </ol>
   </section>
 }
 
-view Slot(board: Board, depth: Int, chance: F64) {
+view Slot(board: Board, row: TipRow, depth: Size, chance: F64) {
   live ring = board.front() + depth
   live watchers = Rider.all.filter(rider => board.seen_by(rider) > @ring)
   live eager = riders_eyeing(board, @ring)
@@ -40,6 +43,9 @@ view Slot(board: Board, depth: Int, chance: F64) {
     data-ring={@ring + 1}
     data-tip={@description}
     aria-label={@description}
+    id={row.id_at(depth)}
+    tabindex={tab_index(depth)}
+    on.keydown={row.move_focus(depth, event)}
   >
     <div class="in-line">
       if board.in_line_for(depth) is some(rider) { <Portrait rider={rider}/> }

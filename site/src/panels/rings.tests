@@ -1,5 +1,5 @@
 import test_tabs { css, wait }
-import ../visits { journal, open_ride, plain_moves, take_turn }
+import ../visits { journal, open_ride, plain_moves, take_turn, wait_for_your_turn }
 
 with test_tabs
 
@@ -48,6 +48,14 @@ test "nothing of a rival's peek shows while it's acted out, or afterward" {
   }
 
   expect journal(tab)[1] == "Mabel peeked at rings 1–6."
+}
+
+test "your keys still work once the ring that had the focus has been taken" {
+  tab = open_ride(3, moves: plain_moves(1, :take_one))
+  tab.press_in(css("[data-ring='2']"), "1")
+  wait_for_your_turn(tab)
+  tab.press("s")
+  expect journal(tab)[5] == "You took an iron ring." and journal(tab).last() == "You stayed put."
 }
 
 test "on a later lap, the marks are on the rings that were seen and wanted" {
