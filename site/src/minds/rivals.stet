@@ -1,10 +1,10 @@
 // How the rivals choose their moves. They're given a View, and never the ride itself.
 import random { Rng }
 import ../rules/board { Move, peek_price, swap_price }
-import ../rules/ride { View }
+import ../rules/ride { Ride, View }
 import ../rules/seating { Rider, Side, neighbor }
 import ../rules/ticket { fumble_chance }
-import ./guesses { guess }
+import ./guesses { a_certain_guess_is_true, guess }
 import ./prospects { Outlook }
 
 // What an iron ring is worth, in brass ones.
@@ -29,6 +29,21 @@ pub table temper(rider: Rider) -> Temper {
 // A rider's guesses, with the trust that their temper gives them. A rival acts on these, and the
 // page shows these.
 pub fn beliefs(view: View) -> List<F64> { guess(view, trust: temper(view.rider).trust) }
+
+// Nobody is sure of a ring and wrong about it, or in doubt of one that they've peeked at.
+pub proof fn a_certain_belief_is_true(ride: Ride, rider: Rider, depth: Size) {
+  require depth < ride.board.rings_left()
+
+  spec view = ride.view_for(rider)
+  claim if beliefs(view) returns chances {
+    chances.size == ride.hidden().size
+      and (if chances[depth] >= 1.0 { ride.hidden()[depth] == :brass })
+      and (if chances[depth] <= 0.0 { ride.hidden()[depth] == :iron })
+      and (if depth < view.peeked.size { chances[depth] == 0.0 or chances[depth] == 1.0 })
+  }
+
+  a_certain_guess_is_true(ride, rider, temper(rider).trust, depth)
+}
 
 pub fn choose(view: View, luck: Rng) -> Move {
   require not view.board.is_over()
