@@ -56,17 +56,41 @@ pub spec fn played(ticket: Ticket, ride: Ride, move: Move) -> Ride {
   after(ride, move, grip_on(ticket, ride.board.turn))
 }
 
+// The ride of someone who made these moves one at a time, if each was allowed.
+spec fn ridden(ticket: Ticket, moves: [Move]) -> Ride? {
+  move = moves.last() else return fresh_ride(ticket)
+  ride = try ridden(ticket, moves[..moves.size - 1])
+  if ride.board.allows(move) { played(ticket, ride, move) } else { none }
+}
+
+proof fn a_broken_ride_stays_broken(ticket: Ticket, moves: [Move], count: Size) {
+  require count <= moves.size and ridden(ticket, moves[..count]) is none
+  claim ridden(ticket, moves) is none
+
+  if count < moves.size {
+    a_broken_ride_stays_broken(ticket, moves[..moves.size - 1], count)
+  }
+}
+
 // Returns none if one of the moves breaks the rules.
 pub fn replay(ticket: Ticket, moves: [Move]) -> Ride? {
   // The moves come from storage, so they could be anything.
   claim never panics
 
+  // A reload gives back the very ride that you left.
+  claim result == ridden(ticket, moves)
+
   // The review relies on this, since it steps through the moves and the events together.
   claim if result is some(replayed) { replayed.board.events.size == moves.size }
 
   var ride = fresh_ride(ticket)
-  for move in moves {
-    if not play(ticket, edit ride, move) { return none }
+  for made, move in moves {
+    invariant ridden(ticket, moves[..made]) == ride
+
+    if not play(ticket, edit ride, move) {
+      proof a_broken_ride_stays_broken(ticket, moves, made + 1)
+      return none
+    }
   }
 
   ride
