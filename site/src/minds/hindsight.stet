@@ -2,7 +2,7 @@
 import ../rules/board { Event, Move }
 import ../rules/chute { Metal }
 import ../rules/seating { Rider }
-import ../rules/ticket { Ticket, replay }
+import ../rules/ticket { Ticket, a_broken_ride_stays_broken, replay }
 import ./rivals { beliefs }
 
 // `chances` start at the front of the chute, and the rider had seen the first `seen` of those
@@ -13,8 +13,16 @@ pub data Hindsight { rings: List<Metal>, front: Int, latest: Event?, minds: List
 
 // How things stood after the first `step` moves. It's none until the ride is over.
 pub fn look_back(ticket: Ticket, moves: [Move], step: Int) -> Hindsight? {
+  claim (result is not none)
+    == (0 <= step <= moves.size and replay(ticket, moves) is some(whole) and whole.board.is_over())
   claim if result is some(moment) {
     replay(ticket, moves) is some(finished) and finished.opened_chute() == moment.rings
+  }
+
+  claim if result is some(moment) {
+    replay(ticket, moves[..step]) is some(then)
+      and moment.front == then.board.front()
+      and moment.latest == then.board.events.last()
   }
 
   // Each rider is shown with what they believed at the time.
@@ -30,6 +38,7 @@ pub fn look_back(ticket: Ticket, moves: [Move], step: Int) -> Hindsight? {
 
   if not 0 <= step <= moves.size { return none }
   rings = try (try replay(ticket, moves)).opened_chute()
+  proof a_broken_ride_stays_broken(ticket, moves, step)
   earlier = try replay(ticket, moves[..step])
   minds = Rider.all.map(rider => {
     view = earlier.view_for(rider)

@@ -57,15 +57,15 @@ pub spec fn played(ticket: Ticket, ride: Ride, move: Move) -> Ride {
 }
 
 // The ride of someone who made these moves one at a time, if each was allowed.
-spec fn ridden(ticket: Ticket, moves: [Move]) -> Ride? {
+pub spec fn ridden(ticket: Ticket, moves: [Move]) -> Ride? {
   move = moves.last() else return fresh_ride(ticket)
   ride = try ridden(ticket, moves[..moves.size - 1])
   if ride.board.allows(move) { played(ticket, ride, move) } else { none }
 }
 
-proof fn a_broken_ride_stays_broken(ticket: Ticket, moves: [Move], count: Size) {
-  require count <= moves.size and ridden(ticket, moves[..count]) is none
-  claim ridden(ticket, moves) is none
+pub proof fn a_broken_ride_stays_broken(ticket: Ticket, moves: [Move], count: Size) {
+  require count <= moves.size
+  claim if ridden(ticket, moves[..count]) is none { ridden(ticket, moves) is none }
 
   if count < moves.size {
     a_broken_ride_stays_broken(ticket, moves[..moves.size - 1], count)
