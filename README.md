@@ -24,16 +24,36 @@ On either turn, 2 iron buys a peek at the next 6 rings (P). Everyone starts with
 prizes worth 2, 3, 3, 4 and 5 points, in that order. The ride ends with the last brass or after 12
 laps, and the most points win. Iron breaks a tie.
 
+Everyone sees you pay for a peek, but not what it showed. A peek by itself changes no rival's guess,
+but they read much more into what you do next.
+
 The ride is saved as you go. Its ticket number, under "New ride", decides the chute and the
 fumbles, so a friend can try the same one. Each ticket counts once in your record.
 
-The brief doesn't say how private a peek is. Here everyone sees you pay for one, but not what it
-showed. A peek by itself changes no rival's guess, but they read much more into what you do next.
+To read a tooltip without a mouse, Tab to the chute, the prizes or a rider's guesses, and use the
+left and right arrows.
+
+## Open questions
+
+The brief settles none of these.
+
+- **Should a peek be sold when the count has already settled its rings?** It is, as when you've seen
+  all the brass that's left. That comes up in about one ride in five. It teaches you nothing and
+  costs iron, which breaks ties, but it can set up a bluff. The button could warn you, or refuse.
+- **Should a ride that you leave count in your record?** It doesn't. So you can ride a ticket almost
+  to the end, start it again knowing its chute and fumbles, and have that win count.
+- **Should rivals see that you've peeked?** They do, and how far. If that were hidden too, they'd
+  have to read every swap alike, and your iron would have to be hidden as well.
+- **Should Vesper bluff less?** Her `bluffing` is 0.3, but one whim decides both a peek and a bluff
+  on the same turn, so she's in the mood to bluff after about 55% of those peeks. With a whim for
+  each, she bluffs about half as often, and wins about as many rides: 26% of 3,000, against 25% now.
+  The rivals were tuned with her as she is, and a test records it.
 
 ## The rules it keeps
 
-**Proved,** for every chute and every sequence of moves. Making a move and replaying a saved ride
-never panic. The claims about guesses, choices and scores cover the calls that don't.
+**Proved,** for every chute and every sequence of moves. Making a move that's been chosen, and
+replaying a saved ride, never panic. The claims about guesses, choices and scores cover the calls
+that don't.
 
 The ride:
 
@@ -43,10 +63,12 @@ The ride:
   neighbors, and nothing else moves anyone.
 - Peeks and swaps cost their price, no iron is made or lost, and each brass ring taken has one
   winner. Only your own peek or swap can cost you iron, and a prize stays won.
-- Whose turn it is, which moves are allowed and when the ride ends are as told above. Nobody is sold
-  a peek that would show them nothing new.
+- Whose turn it is, which moves are allowed and when the ride ends are as told above. A peek always
+  reaches a ring that its buyer hasn't peeked at, though the count may have told them what it is.
 - A refused move changes nothing, and rivals choose only moves that are allowed. You can't move for
   a rival, nor a rival for you.
+- Replaying a ticket's moves gives back the very same ride, and is refused only if one of them wasn't
+  allowed. A saved ride's moves aren't checked against what the rivals would have chosen.
 - There's always a move to make until the ride is over, and it can't go on forever.
 - Points, places and ties are as told above, and nobody wins a ride without a prize.
 - Each move adds one public event, which truly says who did what, where the chute stood and how far
@@ -58,13 +80,15 @@ What riders know:
   tells them of a ring, except their own peek or its being taken.
 - A rival makes the same move however the rings that they haven't peeked at are arranged, even the
   ones that you've seen. The proof ends at `play_for_rival`, which chooses the move and makes it, and
-  package.stet bars the page from calling `choose` or `play` itself. That the page hands it the right
-  ride and ticket, and draws only your view, is only tested.
-- A guess of 0% or 100% is always true. That no other guess is rounded to those on the page is only
-  tested.
-- A rival weighs their moves by the same guesses that the review works out for them, and the review
-  opens the chute only once the ride is over. When it says that a rider had or hadn't seen a ring,
-  that agrees with the event and the chute. Drawing all this is only tested.
+  package.stet bars the page from calling `choose` or `play` itself. It also bars the panels from
+  turning a ticket into a ride. That game.stet uses the right ride and ticket, and gives the panels
+  only your view, is only tested.
+- A guess of 0% or 100% is always true. That no other guess is written as one of those is only
+  tested. A bar in the review is rounded, so a near certainty can fill it.
+- A rival weighs their moves by the same guesses that the review works out for them. The review
+  opens the chute only once the ride is over, and then has every step, with that step's move. When
+  it says that a rider had or hadn't seen a ring, that agrees with the event and the chute. Drawing
+  all this is only tested.
 
 Luck:
 
@@ -81,15 +105,13 @@ Luck:
   are estimates.
 - How well the rivals play, their tempers, and that choosing a move doesn't panic.
 - What the page shows, its keys, your record, saving, reloading and two tabs at once.
+- That the keyboard reaches every tooltip, and that a double click makes one move.
 
 **Checked as it runs:** a ticket's number is in range, and a saved ride keeps the rules. One that
-doesn't starts again.
+doesn't starts again. One that can't be read at all is left alone until you move, and you get a new
+ticket.
 
 The sound is tested only for not breaking the page. Nobody has listened to it.
-
-**An open question:** should Vesper bluff less? Her `bluffing` is 0.3, but one whim decides both a
-peek and a bluff on the same turn, so she's in the mood to bluff after about 55% of those peeks. The
-rivals were tuned with her like that, so it's kept, and a test records it.
 
 ## The code
 
@@ -97,6 +119,6 @@ In site/src, `rules/` is the game, and `minds/` is how riders guess and rivals c
 vars or views. `game.stet` holds the ride in play, `scene/` draws the carousel, and `panels/` is
 the rest of the page.
 
-It uses Stet's look, icons, dialogs, tooltips and shortcuts. It leaves out extra/data_table, since
-the four riders are cards that slide past each other, with nothing to sort or search. It leaves out
-toasts, since news is told on the carousel and kept in the journal.
+It uses Stet's look, icons, dialogs, tooltips, shortcuts and list keys. It leaves out
+extra/data_table, since the four riders are cards that slide past each other, with nothing to sort
+or search. It leaves out toasts, since news is told on the carousel and kept in the journal.

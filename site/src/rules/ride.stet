@@ -184,7 +184,7 @@ pub proof fn moves_are_allowed_as_advertised(ride: Ride, side: Side) {
   claim board.allows(:take_one) != is_trading and board.allows(:let_go) != is_trading
   claim board.allows(:take_two) == (not is_trading and rings_left >= 2)
 
-  // Nobody is sold a peek that would show them nothing new.
+  // Nobody is sold a peek at only the rings that they've already peeked at.
   claim board.allows(:peek)
     == (can_pay and ride.view_for(board.mover()).peeked.size < min(6, rings_left))
 }
