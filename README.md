@@ -80,9 +80,9 @@ What riders know:
   tells them of a ring, except their own peek or its being taken.
 - A rival makes the same move however the rings that they haven't peeked at are arranged, even the
   ones that you've seen. The proof ends at `play_for_rival`, which chooses the move and makes it, and
-  package.stet bars the page from calling `choose` or `play` itself. It also bars the panels from
-  turning a ticket into a ride. That game.stet uses the right ride and ticket, and gives the panels
-  only your view, is only tested.
+  package.stet bars the page from calling `choose` or `play` itself. It also bars every panel but
+  the review from turning a ticket into a ride. That game.stet uses the right ride and ticket, and
+  gives the panels only your view, is only tested.
 - A guess of 0% or 100% is always true. That no other guess is written as one of those is only
   tested. A bar in the review is rounded, so a near certainty can fill it.
 - A rival weighs their moves by the same guesses that the review works out for them. The review
