@@ -24,30 +24,34 @@ On either turn, 2 iron buys a peek at the next 6 rings (P). Everyone starts with
 prizes worth 2, 3, 3, 4 and 5 points, in that order. The ride ends with the last brass or after 12
 laps, and the most points win. Iron breaks a tie.
 
-Everyone sees you pay for a peek, but not what it showed. A peek by itself changes no rival's guess,
-but they read much more into what you do next.
+The buttons call a ring iron or brass if you're certain of it, and give a percentage if you aren't.
+A button never tells you more about a ring than you could know.
 
 The ride is saved as you go. Its ticket number, under "New ride", decides the chute and the
-fumbles, so a friend can try the same one. Each ticket counts once in your record.
+fumbles, so a friend can try the same one.
 
 To read a tooltip without a mouse, Tab to the chute, the prizes or a rider's guesses, and use the
 left and right arrows.
 
-## Open questions
+### Peeks and bluffs
 
-The brief settles none of these.
+- **Everyone sees a peek being paid for, and how far it reaches.** Only what it showed is private. A
+  peek by itself changes no rival's guess, but they read much more into what you do next.
+- **A peek is sold even if you're certain of every ring that it would show,** since it can set up a
+  bluff. The button then warns you, going only by what you know.
+- **Vesper is in the mood to bluff after about 55% of her peeks,** on the turn that she buys one.
+  One whim decides both the peek and the bluff.
 
-- **Should a peek be sold when the count has already settled its rings?** It is, as when you've seen
-  all the brass that's left. That comes up in about one ride in five. It teaches you nothing and
-  costs iron, which breaks ties, but it can set up a bluff. The button could warn you, or refuse.
-- **Should a ride that you leave count in your record?** It doesn't. So you can ride a ticket almost
-  to the end, start it again knowing its chute and fumbles, and have that win count.
-- **Should rivals see that you've peeked?** They do, and how far. If that were hidden too, they'd
-  have to read every swap alike, and your iron would have to be hidden as well.
-- **Should Vesper bluff less?** Her `bluffing` is 0.3, but one whim decides both a peek and a bluff
-  on the same turn, so she's in the mood to bluff after about 55% of those peeks. With a whim for
-  each, she bluffs about half as often, and wins about as many rides: 26% of 3,000, against 25% now.
-  The rivals were tuned with her as she is, and a test records it.
+### Your record
+
+- **A ticket counts once at most,** by the first ride of it that you finish or leave, and that result
+  never changes. If you finish it again, the result says that the ride was practice.
+- **A ride that you leave counts as a loss.** You leave it by climbing on another, even with the same
+  ticket, after your first move and before its end. A peek is a move. The booth warns you whenever
+  climbing on would cost you that loss, and only then.
+- Cancel, a reload, closing the page and a second tab cost nothing. Nor does a saved ride that's
+  damaged or can't be read.
+- The record is kept on this device alone, and can't know of a ticket that was ridden elsewhere.
 
 ## The rules it keeps
 
