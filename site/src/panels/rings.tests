@@ -63,3 +63,15 @@ test "on a later lap, the marks are on the rings that were seen and wanted" {
   expect tab.count(css(".watchers .dot")) == 6 and tab.count(css("[data-ring='10'] .dot")) == 1
   expect tab.count(css(".slot .tell")) == 1 and tab.count(css("[data-ring='7'] .tell")) == 1
 }
+
+test "on a phone, the ring with the focus stays in sight to the end of the chute" {
+  tab = open_ride(3)
+  tab.resize(390, 800)
+  tab.press_in("New ride", "tab")
+  for ring in 2..=10 {
+    tab.press("right")
+    (slot, chute) = (tab.bounding_box(css(".slot:focus")), tab.bounding_box(css(".chute")))
+    expect tab.is_focused(css("[data-ring='{ring}']"))
+    expect chute.x <= slot.x and slot.x + slot.width <= chute.x + chute.width
+  }
+}
