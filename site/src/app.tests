@@ -1,4 +1,4 @@
-import test_tabs { css, role, wait }
+import test_tabs { BoundingBox, css, role, wait }
 import ./visits { journal, open_ride, plain_moves, wait_for_your_turn }
 
 with test_tabs
@@ -58,6 +58,43 @@ test "Tab and the right arrow reach everything that has a tooltip" {
   }
 
   expect reached == tab.count(css("[data-tip]")) and reached > 0
+}
+
+// Layout rounds to parts of a pixel.
+fn is_inside(inner: BoundingBox, outer: BoundingBox) -> Bool {
+  inner.x > outer.x - 1.0
+    and inner.y > outer.y - 1.0
+    and inner.x + inner.width < outer.x + outer.width + 1.0
+    and inner.y + inner.height < outer.y + outer.height + 1.0
+}
+
+test "in any window, whatever the keyboard reaches is in sight, with its tooltip" {
+  set_time_limit(120s)
+
+  // The layout changes at 704 and 1024 pixels, and the page has to scroll in the short windows.
+  (width, height, passes) =
+    each((390, 800, 0), (320, 480, 5), (703, 400, 0), (704, 400, 5), (1280, 800, 0), (320, 480, 21))
+  tab = open_ride(3, moves: plain_moves(passes, :take_one))
+  tab.resize(width, height)
+  window = BoundingBox { x: 0.0, y: 0.0, width: F64(width), height: F64(height) }
+  (with_tip, its_row) = (css("[data-tip]:focus"), css(":has(> [data-tip]:focus)"))
+  var reached = 0
+  tab.focus("New ride")
+  while reached < tab.count(css("[data-tip]")) {
+    tab.press("tab")
+    expect not tab.is_focused("Sound")
+    var last_tip: Text? = none
+    while tab.count(with_tip) == 1 and tab.attribute(with_tip, "data-tip") != last_tip {
+      last_tip = tab.attribute(with_tip, "data-tip")
+      reached += 1
+      box = tab.bounding_box(with_tip)
+      expect is_inside(box, tab.bounding_box(its_row)) and is_inside(box, window)
+      wait(400ms)
+      expect tab.texts(role(:tooltip)).first() == last_tip
+      expect is_inside(tab.bounding_box(role(:tooltip)), window)
+      tab.press("right")
+    }
+  }
 }
 
 test "the ride and its review fit a small phone" {
