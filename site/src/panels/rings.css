@@ -12,6 +12,9 @@ header { display: flex; flex-wrap: wrap; align-items: baseline; justify-content:
   mask-image: linear-gradient(to right, #000 90%, transparent);
 }
 
+/* The last ring fades out, unless it has the focus. */
+.chute:has(.slot:nth-child(10):focus) { mask-image: none }
+
 /* This is the trough that the rings roll along, open at the left. */
 .chute::before {
   content: "";
@@ -49,4 +52,7 @@ header { display: flex; flex-wrap: wrap; align-items: baseline; justify-content:
 
 @media (width < 44rem) {
   .slot { width: 15% }
+
+  /* Only six rings fit, so the row moves along by four while a later one has the focus. */
+  .chute:has(.slot:nth-child(n + 7):focus) .slot { margin-left: -60% }
 }
