@@ -5,6 +5,7 @@ import ./minds/rivals { beliefs }
 import ./minds/turns { play_for_rival, play_for_you }
 import ./record
 import ./rules/board { Move }
+import ./rules/outcomes { is_underway }
 import ./rules/prizes { champions }
 import ./rules/ticket { Ticket, fresh_ride, replay }
 import ./scene/layout { resting_spin }
@@ -32,6 +33,9 @@ pub live has_ended = @ride.board.is_over() and not @is_playing_out
 pub live is_your_turn =
   not @is_playing_out and not @ride.board.is_over() and @ride.board.mover() == :you
 
+// The booth warns of this, and `start` acts on it.
+pub live leaving_is_a_loss = is_underway(@ride.board) and not record.has(@number)
+
 // The rivals give you a moment to get your bearings.
 task open { resume(@saved.value, 1s) }
 
@@ -42,6 +46,7 @@ pub fn make_move(move: Move) {
 pub fn random_ticket() -> Ticket { 1 + Random.below(99_999) }
 
 pub fn start(ticket: Ticket) {
+  if @leaving_is_a_loss { record.add(@number, false) }
   fresh = Saved { ticket }
   @saved.set(fresh)
   resume(fresh, 0s)
@@ -49,10 +54,10 @@ pub fn start(ticket: Ticket) {
 
 fn follow_other_tab() { resume(@saved.value, handover_time) }
 
-// A saved ride that breaks the rules starts again from its beginning.
+// A saved ride that breaks the rules, or has lost its ticket, starts again from its beginning.
 fn resume(from: Saved, delay: Duration) {
   @number = from.ticket else random_ticket()
-  replayed = replay(@number, from.moves)
+  replayed = if from.ticket is none { none } else { replay(@number, from.moves) }
   @moves = if replayed is none { [] } else { from.moves }
   @ride = replayed else fresh_ride(@number)
 

@@ -1,19 +1,15 @@
-// How many rides you've finished and won on this device.
-import json { Json }
+// How many of your rides on this device have counted, and how many of those you won.
 import storage
+import ./rules/outcomes { Outcome, count_once, has_counted }
 import ./rules/ticket { Ticket }
 
-data Finish { ticket: Ticket, is_win: Bool }
-Finish is Json
+live saved = storage.slot("brass-ring-record", List<Outcome>())
 
-live finishes = storage.slot("brass-ring-record", List<Finish>())
+pub live rides = @saved.value.size
+pub live wins = @saved.value.count(outcome => outcome.is_win)
 
-pub live rides = @finishes.value.size
-pub live wins = @finishes.value.count(finish => finish.is_win)
+pub fn has(ticket: Ticket) -> Bool { has_counted(@saved.value, ticket) }
 
-// A ticket counts only once, since its chute is shown at the end.
 pub fn add(ticket: Ticket, is_win: Bool) {
-  @finishes.change(list => {
-    if not list.any(finish => finish.ticket == ticket) { list.push(Finish { ticket, is_win }) }
-  })
+  @saved.change(list => count_once(edit list, Outcome { ticket, is_win }))
 }

@@ -34,6 +34,12 @@ pub fn held_ticket(tab: BrowserTab) -> Text {
   words
 }
 
+pub fn climb_on(tab: BrowserTab, ticket: Int) {
+  tab.click("New ride")
+  tab.type(css("dialog input"), "{ticket}")
+  tab.click("Climb on")
+}
+
 // Oldest first.
 pub fn journal(tab: BrowserTab) -> List<Text> { tab.texts(css(".journal li span")).reversed() }
 

@@ -1,6 +1,7 @@
 // The ticket booth, where you start another ride.
 import widgets/dialog
 import ../game
+import ../rules/outcomes { is_underway }
 import ../rules/ticket { Ticket }
 
 pub view Booth(on.close) {
@@ -21,8 +22,11 @@ pub view Booth(on.close) {
         "Your next ticket, from 1 to 99999"
         <input inputmode="numeric" value={edit @wanted}/>
       </label>
-      if not game.yours.board.events.is_empty() and not game.yours.board.is_over() {
+      if is_underway(game.yours.board) {
         <p class="muted">"You'll leave the ride that you're on."</p>
+      }
+      if game.leaving_is_a_loss {
+        <p><strong>"Ticket {game.number} will count as a loss in your record."</strong></p>
       }
       <footer>
         <button type="button" on.click={on.close()}>"Cancel"</button>
