@@ -14,13 +14,15 @@ import ./scene/motion
 // How long a tab waits to hear more from another tab before it moves the rivals itself.
 const handover_time = 5s
 
-data Saved { ticket: Ticket? = none, moves: List<Move> = [] }
+// `is_practice` says that the ride was finished after its ticket had already counted.
+data Saved { ticket: Ticket? = none, moves: List<Move> = [], is_practice: Bool = false }
 Saved is Json
 
 live saved = storage.slot("brass-ring-ride", Saved {}, on.outside_change: follow_other_tab())
 
 pub var number: Ticket = 1
 pub var moves: List<Move> = []
+pub var is_practice = false
 var ride = fresh_ride(1)
 var is_playing_out = false
 
@@ -59,6 +61,7 @@ fn resume(from: Saved, delay: Duration) {
   @number = from.ticket else random_ticket()
   replayed = if from.ticket is none { none } else { replay(@number, from.moves) }
   @moves = if replayed is none { [] } else { from.moves }
+  @is_practice = from.is_practice
   @ride = replayed else fresh_ride(@number)
 
   // A new ticket is yours at once. But a ride that can't be read may be a newer version's, so only
@@ -69,7 +72,7 @@ fn resume(from: Saved, delay: Duration) {
   play_on(none, delay)
 }
 
-fn save() { @saved.set(Saved { ticket: @number, moves: @moves }) }
+fn save() { @saved.set(Saved { ticket: @number, moves: @moves, is_practice: @is_practice }) }
 
 // Plays your move, if there is one, and then the rivals' until it's your turn.
 action play_on(your_move: Move?, delay: Duration) {
@@ -83,6 +86,10 @@ action play_on(your_move: Move?, delay: Duration) {
 // Saves the move that has just been made, and shows it on the carousel.
 fn play_out(move: Move) {
   @moves.push(move)
+  @is_practice = @ride.board.is_over() and record.has(@number)
+
+  // Another tab may be about to make the same last move. It has to hear of the move before it hears
+  // of the record, or it would take this finish for practice.
   save()
   if @ride.board.is_over() { record.add(@number, champions(@ride.board).has(:you)) }
 

@@ -1,7 +1,8 @@
 import json
+import random
 import test_tabs { BrowserTab, becomes_true, css, open_blank_tab, open_tab, role, wait }
 import ./rules/board { Move }
-import ./visits { climb_on, journal, open_ride, plain_moves }
+import ./visits { climb_on, journal, open_ride, plain_moves, play_to_the_end }
 
 with test_tabs
 
@@ -97,5 +98,126 @@ test "a ride that's left in two tabs is one loss" {
   for tab in tabs { tab.click("Climb on") }
   for tab in tabs {
     expect counted(tab) == [(3, false)] and journal(tab).is_empty()
+  }
+}
+
+// Whether the result calls the ride practice, and what it says of your record.
+fn result_in(tab: BrowserTab) -> (Bool, Text) {
+  expect becomes_true(60s, () => tab.is_visible(css(".podium")))
+  (tab.has_text(css(".podium"), "practice"), tab.texts(css(".record")).join(""))
+}
+
+test "a finish that counts isn't called practice, before or after a reload" {
+  tab = open_ride(11, moves: up_to_ring_29())
+  expect booth_warns(tab)
+  tab.reload()
+  tab.click("Take one")
+  expect result_in(tab) == (false, "You've won 1 of 1 ride.")
+  expect tab.is_visible("You win the ride!") and tab.texts(css(".step span"))[0] == "9 points"
+  tab.reload()
+  expect result_in(tab) == (false, "You've won 1 of 1 ride.")
+}
+
+test "a ticket that you left is practice when you finish it, and the next one isn't" {
+  set_time_limit(120s)
+  tab = open_ride(11, moves: up_to_ring_29())
+  tab.click("Quick")
+  climb_on(tab, 11)
+  play_to_the_end(tab)
+  expect result_in(tab) == (true, "You've won 0 of 1 ride.")
+  tab.reload()
+  expect result_in(tab) == (true, "You've won 0 of 1 ride.")
+  expect result_in(open_tab("/")) == (true, "You've won 0 of 1 ride.")
+
+  next = open_ride(5, moves: plain_moves(18, :take_one))
+  expect result_in(next) == (false, "You've won 0 of 2 rides.")
+  expect result_in(tab) == (false, "You've won 0 of 2 rides.")
+}
+
+test "an older save keeps its record, and is practice only if it had yet to be finished" {
+  is_finished = each(true, false)
+  earlier = `[{"ticket":900,"is_win":true},{"ticket":11,"is_win":false}]`
+  open_blank_tab().store(:local, "brass-ring-record", earlier)
+  tab = open_ride(11, moves: if is_finished { plain_moves(29, :take_one) } else { up_to_ring_29() })
+  if not is_finished { tab.click("Take one") }
+  expect result_in(tab) == (not is_finished, "You've won 1 of 2 rides.")
+  tab.reload()
+  expect result_in(tab) == (not is_finished, "You've won 1 of 2 rides.")
+  expect counted(tab) == [(900, true), (11, false)]
+}
+
+test "a ride that ends in three tabs counts once, and none calls it practice" {
+  tabs = [open_ride(5, moves: plain_moves(18, :take_one)), open_tab("/"), open_tab("/")]
+  for tab in tabs { expect result_in(tab) == (false, "You've won 0 of 1 ride.") }
+  tabs[0].reload()
+  expect result_in(tabs[0]) == (false, "You've won 0 of 1 ride.")
+}
+
+test "a finish isn't practice just because another tab made it a moment sooner" {
+  tab = open_ride(11, moves: up_to_ring_29())
+  tab.store(:local, "brass-ring-record", `[{"ticket":11,"is_win":true}]`, is_heard: false)
+  tab.click("Take one")
+  expect result_in(tab) == (false, "You've won 1 of 1 ride.")
+}
+
+test "a tab that was hidden while its ride was left elsewhere catches up" {
+  tab = open_ride(11, moves: up_to_ring_29())
+  tab.hide()
+  other = open_tab("/")
+  climb_on(other, 3)
+  other.click("Peek")
+  tab.show()
+  climb_on(tab, 5)
+  expect counted(tab) == [(11, false), (3, false)]
+}
+
+type Errand = peek | climb_on_3 | climb_on_5 | climb_on_11 | win_11 | lose_5 | reload | change_tab
+
+test "the record and the booth agree with a plain list" {
+  set_time_limit(120s)
+  var rng = random.new(each(0..4))
+  var tab = open_ride(3), other = open_tab("/")
+  other.set_frame_rate(5)
+  var ticket = 3, has_moved = false, is_over = false
+  var first_results = Map<Int, Bool>()
+  for _ in 0..14 {
+    errand = Errand.all[rng.below(Errand.all.size)]
+    match errand {
+      :peek if is_over => continue
+      :peek => {
+        tab.press("p")
+        has_moved = true
+      }
+      :climb_on_3 | :climb_on_5 | :climb_on_11 => {
+        if has_moved and not is_over { _ = first_results.get_or_insert(ticket, false) }
+        ticket = match errand {
+          :climb_on_3 => 3
+          :climb_on_5 => 5
+          else => 11
+        }
+
+        (has_moved, is_over) = (false, false)
+        climb_on(tab, ticket)
+      }
+      // These put a ride that's one move from its end in the place of the saved one.
+      :win_11 | :lose_5 => {
+        is_win = errand == :win_11
+        (ticket, has_moved, is_over) = (if is_win { 11 } else { 5 }, true, true)
+        tab.close()
+        tab = open_ride(
+          ticket,
+          moves: if is_win { up_to_ring_29() } else { plain_moves(18, :take_one) },
+        )
+        if is_win { tab.click("Take one") }
+        expect result_in(tab).0 == first_results.has(ticket)
+        expect result_in(other).0 == first_results.has(ticket)
+        _ = first_results.get_or_insert(ticket, is_win)
+      }
+      :reload => tab.reload()
+      :change_tab => (tab, other) = (other, tab)
+    }
+
+    expect counted(tab) == first_results.map((number, is_win) => (number, is_win))
+    expect booth_warns(tab) == (has_moved and not is_over and not first_results.has(ticket))
   }
 }

@@ -26,6 +26,14 @@ pub fn take_turn(tab: BrowserTab, button: Str) {
   wait_for_your_turn(tab)
 }
 
+pub fn play_to_the_end(tab: BrowserTab) {
+  loop {
+    expect becomes_true(60s, () => tab.is_visible(css(".controls.ready, .podium")))
+    if tab.is_visible(css(".podium")) { return }
+    tab.click(if tab.is_visible("Stay put") { "Stay put" } else { "Take one" })
+  }
+}
+
 // What the booth says of the ticket that you hold.
 pub fn held_ticket(tab: BrowserTab) -> Text {
   tab.click("New ride")

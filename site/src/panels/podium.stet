@@ -13,6 +13,9 @@ pub view Podium(board: Board) {
     if board.brass_left() > 0 {
       <p>"The music stopped with {board.brass_left()} brass still in the chute."</p>
     }
+    if game.is_practice {
+      <p>"This ride was practice, since ticket {game.number} had already counted."</p>
+    }
     <ol>
       for rider in Rider.all.sorted_by(one => place_of(board, one)) {
         score = score_of(board, rider)

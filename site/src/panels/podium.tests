@@ -1,16 +1,8 @@
-import test_tabs { BrowserTab, becomes_true, css }
+import test_tabs { css }
 import ../rules/board { Move }
-import ../visits { journal, open_ride, plain_moves }
+import ../visits { journal, open_ride, plain_moves, play_to_the_end }
 
 with test_tabs
-
-fn play_to_the_end(tab: BrowserTab) {
-  loop {
-    expect becomes_true(60s, () => tab.is_visible(css(".controls.ready, .podium")))
-    if tab.is_visible(css(".podium")) { return }
-    tab.click(if tab.is_visible("Stay put") { "Stay put" } else { "Take one" })
-  }
-}
 
 test "the podium ranks the riders by their prizes" {
   // Rings 2 and 10 go to Vesper, 19 to Otto, 8 to Mabel and 1 to you.
@@ -42,6 +34,7 @@ test "a ticket counts once in your record, however often you ride it" {
   tab.click("Climb on")
   play_to_the_end(tab)
   expect tab.is_visible("You've won 1 of 1 ride.")
+  expect tab.is_visible("This ride was practice, since ticket 11 had already counted.")
 }
 
 test "a ride that a rival ends is recorded too" {
