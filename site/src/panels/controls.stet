@@ -1,6 +1,7 @@
 // The buttons for your moves, each of which says what you can expect of it.
 import icons { Icon }
 import ../game
+import ../minds/certainty { known_metal }
 import ../rules/board { Board, Move, peek_end, peek_price, swap_price }
 import ../rules/seating { Horse, Side, neighbor }
 import ../words { narrate, percent }
@@ -74,15 +75,20 @@ fn outlook(board: Board, chances: [F64], move: Move) -> Text {
     :peek => "Pay {peek_price} iron to see up to ring {peek_end(board.front())}, then choose."
     :swap(side) => "Pay {swap_price} iron for {prospect(board, chances, horse_beside(board, side))}"
     :stay => "Keep {prospect(board, chances, board.seating.horse_of(:you))}"
+    :take_one if known_metal(chances[0]) is some(metal) => "A sure catch, and it's {metal.name}."
     :take_one => "A sure catch, and {percent(chances[0])} brass."
-    :take_two => "The second is {percent(chances[1])} brass. Half the time you get neither."
+    :take_two => "The second is {ring_words(chances[1])}. Half the time you get neither."
     :let_go => "Leave this ring where it is."
   }
 }
 
 fn prospect(board: Board, chances: [F64], horse: Horse) -> Text {
   chance = chances.get(horse) else return "horse {horse + 1}, with no ring in line."
-  "horse {horse + 1}, in line for ring {board.front() + horse + 1}: {percent(chance)} brass."
+  "horse {horse + 1}, in line for ring {board.front() + horse + 1}: {ring_words(chance)}."
+}
+
+fn ring_words(chance: F64) -> Text {
+  if known_metal(chance) is some(metal) { metal.name } else { "{percent(chance)} brass" }
 }
 
 fn refusal(board: Board, move: Move) -> Text {

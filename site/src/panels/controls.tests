@@ -15,9 +15,9 @@ test "a peek shows which swap leads to brass" {
   expect tab.is_disabled("Peek") and tab.has_text(css(".prompt"), "You have 2 iron.")
   expect tab.texts(css(".move small")) == [
     "You've seen as far as a peek goes.",
-    "Pay 2 iron for horse 1, in line for ring 1: 0% brass.",
-    "Keep horse 2, in line for ring 2: 0% brass.",
-    "Pay 2 iron for horse 3, in line for ring 3: 100% brass.",
+    "Pay 2 iron for horse 1, in line for ring 1: iron.",
+    "Keep horse 2, in line for ring 2: iron.",
+    "Pay 2 iron for horse 3, in line for ring 3: brass.",
   ]
   tab.click("Swap with Mabel")
   expect journal(tab) == ["You peeked at rings 1–6.", "You swapped with Mabel, for horse 3."]
@@ -27,7 +27,7 @@ test "a pass offers the first ring for sure, or two at a risk" {
   tab = open_ride(3, moves: [:peek, :stay, :stay, :stay, :stay, :take_one])
   expect tab.is_visible("Your pass. You have 2 iron. Ring 2 is in reach.")
   expect tab.texts(css(".move small"))[1..3]
-    == ["A sure catch, and 0% brass.", "The second is 100% brass. Half the time you get neither."]
+    == ["A sure catch, and it's iron.", "The second is brass. Half the time you get neither."]
   (button, line) =
     each(("Take one", "You took an iron ring."), ("Let it go by", "You let it go by."))
   tab.click(button)
@@ -94,3 +94,13 @@ test "on a later lap, the trades count from the front of the chute" {
     "Pay 2 iron for horse 2, in line for ring 6: 15% brass.",
   ]
 }
+
+test "the count alone can name a ring, but not while it leaves a doubt" {
+  (ticket, moves, words) = each(
+    (172, plain_moves(29, :take_one), "A sure catch, and it's brass."),
+    (11, plain_moves(28, :take_one) + List.filled(4, Move.stay), "A sure catch, and 50% brass."),
+  )
+  expect open_ride(ticket, moves: moves).texts(css(".move small"))[1] == words
+}
+
+expect ring_words(1e-12) == "1% brass" and ring_words(1.0 - 1e-12) == "99% brass"
