@@ -72,7 +72,9 @@ fn resume(from: Saved, delay: Duration) {
   play_on(none, delay)
 }
 
-fn save() { @saved.set(Saved { ticket: @number, moves: @moves, is_practice: @is_practice }) }
+fn save() {
+  @saved.set(Saved { ticket: @number, moves: @moves, is_practice: @is_practice })
+}
 
 // Plays your move, if there is one, and then the rivals' until it's your turn.
 action play_on(your_move: Move?, delay: Duration) {

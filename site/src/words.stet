@@ -11,11 +11,15 @@ pub fn percent(chance: F64) -> Text {
   "{(chance * 100.0).round().to_int_clamped(1, 99)}%"
 }
 
+// The rings that a peek shows, if it's made while `front` is the next ring out.
+pub fn rings_in_peek(front: Size) -> Text {
+  (first, last_seen) = (front + 1, peek_end(front))
+  if first == last_seen { "ring {first}" } else { "rings {first}–{last_seen}" }
+}
+
 pub fn narrate(event: Event) -> Text {
-  (first, last_seen) = (event.front + 1, peek_end(event.front))
   deed = match event.deed {
-    :peeked if first == last_seen => "peeked at ring {first}."
-    :peeked => "peeked at rings {first}–{last_seen}."
+    :peeked => "peeked at {rings_in_peek(event.front)}."
     :swapped(:you, _, to) => "swapped with you, for horse {to + 1}."
     :swapped(other, _, to) => "swapped with {other.label}, for horse {to + 1}."
     :stayed => "stayed put."

@@ -1,4 +1,5 @@
 // What a rider is certain of, going only by their own guesses.
+import ../rules/board { Board, peek_end }
 import ../rules/chute { Metal }
 import ../rules/ride { Ride }
 import ../rules/seating { Rider }
@@ -11,6 +12,12 @@ pub fn known_metal(chance: F64) -> Metal? {
   none
 }
 
+// `chances` are a rider's guesses, from the front of the chute.
+pub fn peek_teaches_nothing(board: Board, chances: [F64]) -> Bool {
+  shown = peek_end(board.front()) - board.front()
+  chances[..shown].all(chance => known_metal(chance) is not none)
+}
+
 // A rider can know a ring only if they've peeked at it, or the rings that they haven't peeked at
 // are all alike, which the count tells them.
 spec fn could_know(ride: Ride, rider: Rider, depth: Size) -> Bool {
@@ -20,7 +27,7 @@ spec fn could_know(ride: Ride, rider: Rider, depth: Size) -> Bool {
 }
 
 // A ring is named just when the rider could know it, and always by its true metal.
-pub proof fn a_ring_is_named_only_if_known(ride: Ride, rider: Rider, depth: Size) {
+pub proof fn a_ring_is_named_just_when_known(ride: Ride, rider: Rider, depth: Size) {
   require depth < ride.board.rings_left()
   claim if beliefs(ride.view_for(rider)) returns chances {
     known_metal(chances[depth])
@@ -28,4 +35,22 @@ pub proof fn a_ring_is_named_only_if_known(ride: Ride, rider: Rider, depth: Size
   }
 
   a_certain_belief_is_true(ride, rider, depth)
+}
+
+// Nobody is warned off a peek that could teach them something, or sold one unwarned that can't.
+// This has README.md's 6 rings, and not the constant, so that a slip in that shows.
+pub proof fn a_peek_is_warned_of_just_when_idle(ride: Ride, rider: Rider) {
+  spec shown = min(6, ride.hidden().size)
+  claim if beliefs(ride.view_for(rider)) returns chances {
+    peek_teaches_nothing(ride.board, chances)
+      == every depth in 0..shown { could_know(ride, rider, depth) }
+  }
+
+  prove every depth in 0..shown {
+    if beliefs(ride.view_for(rider)) returns chances {
+      (known_metal(chances[depth]) is not none) == could_know(ride, rider, depth)
+    }
+  } by {
+    a_ring_is_named_just_when_known(ride, rider, depth)
+  }
 }

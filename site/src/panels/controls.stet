@@ -1,10 +1,10 @@
 // The buttons for your moves, each of which says what you can expect of it.
 import icons { Icon }
 import ../game
-import ../minds/certainty { known_metal }
+import ../minds/certainty { known_metal, peek_teaches_nothing }
 import ../rules/board { Board, Move, peek_end, peek_price, swap_price }
 import ../rules/seating { Horse, Side, neighbor }
-import ../words { narrate, percent }
+import ../words { narrate, percent, rings_in_peek }
 
 pub view Controls() {
   live board = game.yours.board
@@ -72,6 +72,8 @@ fn outlook(board: Board, chances: [F64], move: Move) -> Text {
   if board.is_over() or board.mover() != :you { return "" }
   if not board.allows(move) { return refusal(board, move) }
   match move {
+    :peek if peek_teaches_nothing(board, chances) =>
+      "You know {rings_in_peek(board.front())}. Costs {peek_price} iron, and only good for a bluff."
     :peek => "Pay {peek_price} iron to see up to ring {peek_end(board.front())}, then choose."
     :swap(side) => "Pay {swap_price} iron for {prospect(board, chances, horse_beside(board, side))}"
     :stay => "Keep {prospect(board, chances, board.seating.horse_of(:you))}"

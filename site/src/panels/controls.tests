@@ -95,12 +95,51 @@ test "on a later lap, the trades count from the front of the chute" {
   ]
 }
 
-test "the count alone can name a ring, but not while it leaves a doubt" {
-  (ticket, moves, words) = each(
-    (172, plain_moves(29, :take_one), "A sure catch, and it's brass."),
-    (11, plain_moves(28, :take_one) + List.filled(4, Move.stay), "A sure catch, and 50% brass."),
-  )
-  expect open_ride(ticket, moves: moves).texts(css(".move small"))[1] == words
+test "the count alone can settle a ring, so that a peek at it is only a bluff" {
+  tab = open_ride(172, moves: plain_moves(29, :take_one))
+  expect tab.texts(css(".move small"))[..2] == [
+    "You know ring 30. Costs 2 iron, and only good for a bluff.",
+    "A sure catch, and it's brass.",
+  ]
+}
+
+test "one brass in two rings is still in doubt" {
+  tab = open_ride(11, moves: plain_moves(28, :take_one) + List.filled(4, Move.stay))
+  expect tab.texts(css(".move small"))[..3] == [
+    "Pay 2 iron to see up to ring 30, then choose.",
+    "A sure catch, and 50% brass.",
+    "The second is 50% brass. Half the time you get neither.",
+  ]
+}
+
+test "once you've seen the last brass, a peek warns you, but is still sold" {
+  before = open_ride(3, moves: plain_moves(16, :take_one))
+  expect before.texts(css(".move small"))[0] == "Pay 2 iron to see up to ring 22, then choose."
+  before.click("Peek")
+  expect before.texts(css("[data-ring='21'] .ring text")) == ["brass"]
+  before.close()
+
+  tab = open_ride(3, moves: plain_moves(16, :take_one) + [:peek] + plain_moves(1, :take_one))
+  expect tab.is_visible("Your pass. You have 6 iron. Ring 18 is in reach.")
+  expect tab.texts(css(".move small"))[..2] == [
+    "You know rings 18–23. Costs 2 iron, and only good for a bluff.",
+    "A sure catch, and it's iron.",
+  ]
+  if each(true, false) { tab.click("Peek") } else { tab.press("p") }
+  wait_for_your_turn(tab)
+  expect tab.has_text(css(".prompt"), "You have 4 iron.")
+  expect journal(tab).last() == "You peeked at rings 18–23."
+  expect tab.texts(css(".move small"))[0] == "You've seen as far as a peek goes."
+}
+
+test "what a rival has seen names no ring on your buttons, and warns of no peek" {
+  // Otto sees that ring 21 is the last brass, and then takes ring 17.
+  lap: List<Move> = [:stay, :stay, :peek, :stay, :stay, :take_one]
+  tab = open_ride(3, moves: plain_moves(16, :take_one) + lap)
+  expect journal(tab).has("Otto peeked at rings 17–22.")
+  outlooks = tab.texts(css(".move small"))
+  expect outlooks[0] == "Pay 2 iron to see up to ring 23, then choose."
+  expect outlooks[1].contains("% brass") and outlooks[2].contains("% brass")
 }
 
 expect ring_words(1e-12) == "1% brass" and ring_words(1.0 - 1e-12) == "99% brass"
