@@ -18,6 +18,7 @@ ol { display: flex; align-items: end; gap: 0.4em; margin: 0; padding: 0; list-st
 li { display: flex; flex-direction: column; align-items: center; gap: 0.3em; width: 7.4em; margin: 0 }
 .toys { display: flex; max-width: 100% }
 button { font-size: 0.95rem }
+.practice { font-size: max(1em, 0.75rem); line-height: 1; text-align: center }
 .record { color: var(--faded); font-size: 0.85rem }
 
 .step {

@@ -14,7 +14,7 @@ pub view Podium(board: Board) {
       <p>"The music stopped with {board.brass_left()} brass still in the chute."</p>
     }
     if game.is_practice {
-      <p>"This ride was practice, since ticket {game.number} had already counted."</p>
+      <p class="practice">"This ride was practice: its ticket had already counted."</p>
     }
     <ol>
       for rider in Rider.all.sorted_by(one => place_of(board, one)) {

@@ -34,7 +34,7 @@ test "a ticket counts once in your record, however often you ride it" {
   tab.click("Climb on")
   play_to_the_end(tab)
   expect tab.is_visible("You've won 1 of 1 ride.")
-  expect tab.is_visible("This ride was practice, since ticket 11 had already counted.")
+  expect tab.is_visible("This ride was practice: its ticket had already counted.")
 }
 
 test "a ride that a rival ends is recorded too" {
