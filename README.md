@@ -31,7 +31,7 @@ The ride is saved as you go. Its ticket number, under "New ride", decides the ch
 fumbles, so a friend can try the same one.
 
 To read a tooltip without a mouse, Tab to the chute, the prizes or a rider's guesses, and use the
-left and right arrows.
+left and right arrows. In a narrow window, the chute moves along to show the ring that you're on.
 
 ### Peeks and bluffs
 
@@ -89,10 +89,19 @@ What riders know:
   gives the panels only your view, is only tested.
 - A guess of 0% or 100% is always true. That no other guess is written as one of those is only
   tested. A bar in the review is rounded, so a near certainty can fill it.
+- A ring is named iron or brass just when its rider has peeked at it or the count has settled it,
+  and always truly. A peek is marked as teaching nothing just when that holds of every ring that it
+  would show. Putting these on the right buttons, in words, is only tested.
 - A rival weighs their moves by the same guesses that the review works out for them. The review
   opens the chute only once the ride is over, and then has every step, with that step's move. When
   it says that a rider had or hadn't seen a ring, that agrees with the event and the chute. Drawing
   all this is only tested.
+
+Your record:
+
+- Adding a result never changes an earlier one. It's added if its ticket hasn't counted, and
+  otherwise not, so no ticket comes to count twice. When a ride counts as finished or left, whether
+  it was won, and keeping the record on the device are only tested.
 
 Luck:
 
@@ -108,8 +117,12 @@ Luck:
   the brass among seven rings. The weight of a swap or a fumble was tuned by simulated play, so they
   are estimates.
 - How well the rivals play, their tempers, and that choosing a move doesn't panic.
-- What the page shows, its keys, your record, saving, reloading and two tabs at once.
-- That the keyboard reaches every tooltip, and that a double click makes one move.
+- What the page shows, its keys, saving, reloading and two tabs at once.
+- The booth's warning, and which rides are called practice. These and the record are compared with a
+  plain list, over random errands in two tabs.
+- That the keyboard reaches every tooltip, and that it and its ring, prize or guess are in sight, in
+  windows from 320 to 1280 pixels wide.
+- That a double click makes one move.
 
 **Checked as it runs:** a ticket's number is in range, and a saved ride keeps the rules. One that
 doesn't starts again. One that can't be read at all is left alone until you move, and you get a new
@@ -120,8 +133,8 @@ The sound is tested only for not breaking the page. Nobody has listened to it.
 ## The code
 
 In site/src, `rules/` is the game, and `minds/` is how riders guess and rivals choose. Neither has
-vars or views. `game.stet` holds the ride in play, `scene/` draws the carousel, and `panels/` is
-the rest of the page.
+vars or views. `game.stet` holds the ride in play, `record.stet` keeps your record, `scene/` draws
+the carousel, and `panels/` is the rest of the page.
 
 It uses Stet's look, icons, dialogs, tooltips, shortcuts and list keys. It leaves out
 extra/data_table, since the four riders are cards that slide past each other, with nothing to sort
