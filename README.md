@@ -27,8 +27,8 @@ laps, and the most points win. Iron breaks a tie.
 The buttons call a ring iron or brass if you're certain of it, and give a percentage if you aren't.
 A button never tells you more about a ring than you could know.
 
-The ride is saved as you go. Its ticket number, under "New ride", decides the chute and the
-fumbles, so a friend can try the same one.
+The ride or evening is saved as you go. A ticket's number, under "New ride", decides the chute and
+the fumbles, so a friend can try the same one.
 
 To read a tooltip without a mouse, Tab to the chute, the prizes or a rider's guesses, and use the
 left and right arrows. In a narrow window, the chute moves along to show the ring that you're on.
@@ -42,6 +42,25 @@ left and right arrows. In a narrow window, the chute moves along to show the rin
 - **Vesper is in the mood to bluff after about 55% of her peeks,** on the turn that she buys one.
   One whim decides both the peek and the bluff.
 
+### An evening
+
+The booth offers a single ride, which is what a newcomer starts on, or an evening of three.
+
+- **An evening rides its ticket and the next two,** with 1 following 99999. Each has its usual chute,
+  horses, fumbles and prizes, and the first plays just as a single ride does.
+- **Between rides,** the result and the review wait for "Next ride". Each rider then starts with 4
+  iron, plus half of what they ended with, rounded down. Only that, the points and who was caught
+  bluffing pass to the next ride.
+- **The most points in all win the evening.** Iron at the end of the third ride breaks a tie, and
+  riders who are still level share the win. Nobody wins without a prize. The totals on the cards
+  include the ride in play.
+- **A swap is a bluff** if its rider had peeked and seen iron in the ring that it put them in line
+  for, and hadn't seen brass in the ring after that. When a ride of an evening ends, even the third,
+  its result names everyone who bluffed in it, you included.
+- **They're caught for the next ride,** and no longer, unless they bluff again. Everyone else reads
+  their swaps as hunches, made without a peek, and their passes as usual. Their cards say "Caught
+  bluffing" for as long as that ride is shown, which includes its result and its review.
+
 ### Your record
 
 - **A ticket counts once at most,** by the first ride of it that you finish or leave, and that result
@@ -49,8 +68,19 @@ left and right arrows. In a narrow window, the chute moves along to show the rin
 - **A ride that you leave counts as a loss.** You leave it by climbing on another, even with the same
   ticket, after your first move and before its end. A peek is a move. The booth warns you whenever
   climbing on would cost you that loss, and only then.
+- **Evenings have a line of their own,** on every result once one has counted. A shared win is a win.
+  Each ride of an evening still counts, or is practice, by its own ticket.
+- **An evening is practice if any of its tickets had counted when it began,** even by the ride that
+  you left to begin it. The booth says so beforehand, and so do the lap's sign and the last result.
+  It also turns into practice if a ticket counts some other way before the evening has finished it,
+  as when an old save is put back. A practice evening never changes the evenings' line.
+- **An evening that you leave is a lost evening,** unless it's practice. You leave it by climbing on
+  anything, even the same evening, after your first move and before its end, even between rides. A
+  ride that's underway is lost too, and tickets on which you've made no move can still count. The
+  booth warns of each loss just when climbing on would cost it.
 - Cancel, a reload, closing the page and a second tab cost nothing. Nor does a saved ride that's
-  damaged or can't be read.
+  damaged or can't be read. An evening whose save breaks the rules begins afresh from its first
+  ticket, so it's practice if one of its rides had counted.
 - The record is kept on this device alone, and can't know of a ticket that was ridden elsewhere.
 
 ## The rules it keeps
