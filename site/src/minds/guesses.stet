@@ -37,8 +37,10 @@ pub proof fn a_certain_guess_is_true(ride: Ride, rider: Rider, trust: F64, depth
 
 // The riders whose deeds have hinted that this ring is brass.
 pub fn riders_eyeing(board: Board, ring: Int) -> List<Rider> {
-  hints =
-    board.events.filter(event => tells(event).any(tell => tell.ring == ring and tell.factor >= 2.0))
+  hints = board.events.filter(event => {
+    tells(event, board.start.caught).any(tell => tell.ring == ring and tell.factor >= 2.0)
+  })
+
   Rider.all.filter(rider => hints.any(event => event.rider == rider))
 }
 
@@ -47,7 +49,7 @@ fn suspicions(board: Board, watcher: Rider, trust: F64) -> List<F64> {
   var weights = List.filled(board.rings_left(), 1.0)
   for event in board.events {
     if event.rider == watcher { continue }
-    for tell in tells(event) {
+    for tell in tells(event, board.start.caught) {
       depth = tell.ring - board.front()
       if 0 <= depth < weights.size { weights[depth] *= tell.factor.pow(trust) }
     }
@@ -57,11 +59,13 @@ fn suspicions(board: Board, watcher: Rider, trust: F64) -> List<F64> {
 }
 
 // Everyone sees who pays for a peek. So a deed says a lot about rings that its rider has seen, and
-// a swap that's made blind passes for no more than a hunch.
-fn tells(event: Event) -> List<Tell> {
+// a swap that's made blind passes for no more than a hunch. So does any swap by a rider who's
+// `caught`.
+fn tells(event: Event, caught: [Rider]) -> List<Tell> {
   claim if event.deed is :peeked { result.is_empty() }
 
-  if event.deed is :swapped(_, _, to) and event.front + to >= event.seen_to {
+  if event.deed is :swapped(_, _, to)
+      and (event.front + to >= event.seen_to or caught.has(event.rider)) {
     return [Tell { ring: event.front + to, factor: 1.3 }]
   }
 
@@ -76,4 +80,16 @@ fn tells(event: Event) -> List<Tell> {
   by_depth
     .map(((depth, factor)) => Tell { ring: event.front + depth, factor })
     .filter(tell => tell.ring < event.seen_to)
+}
+
+// Being caught makes a rider's swap read as if they had never peeked, and changes nothing else.
+pub proof fn only_a_caught_riders_swap_is_doubted(event: Event, caught: [Rider]) {
+  require event.front >= 0
+
+  spec is_doubted = event.deed is :swapped(_, _, _) and caught.has(event.rider)
+  spec as_read = if is_doubted { Event { ..event, seen_to: 0 } } else { event }
+  claim identical(tells(event, caught), tells(as_read, []))
+
+  // It's too slight a hint to mark a ring as wanted.
+  claim if is_doubted { tells(event, caught).all(tell => tell.factor < 2.0) }
 }

@@ -1,4 +1,4 @@
-import ../rules/board { Deed, Move }
+import ../rules/board { Deed, Move, Start }
 import ../rules/ride { Grip }
 import ../rules/samples { play_all, ride_with_brass_at }
 
@@ -98,7 +98,7 @@ test "no amount of bluffing makes a guess certain" {
 // What a deed hints at, once ten rings have left the chute.
 fn hints(deed: Deed, seen_to: Int) -> List<(Int, F64)> {
   event = Event { rider: :otto, deed, lap: 3, phase: :trading, front: 10, seen_to }
-  tells(event).map(tell => (tell.ring, tell.factor))
+  tells(event, []).map(tell => (tell.ring, tell.factor))
 }
 
 test "a deed hints at rings that its rider had seen, and a blind swap only at the one in line" {
@@ -128,4 +128,29 @@ test "a hint follows its ring up the chute, and fools everyone but the rider who
       expect is_near(suspicions(ride.board, watcher, 1.0)[depth], weight)
     }
   }
+}
+
+test "a caught rider's swap reads as it would have without her peek" {
+  places = [2, 9, 10, 20, 29]
+  var caught = ride_with_brass_at(places, start: Start { caught: [:mabel] })
+  var blind = ride_with_brass_at(places)
+  play_all(edit caught, [:stay, :peek, :swap(:behind)])
+  play_all(edit blind, [:stay, :swap(:behind)])
+  for watcher in [Rider.you, Rider.otto, Rider.vesper] {
+    expect guess(caught.view_for(watcher)) == guess(blind.view_for(watcher))
+  }
+
+  expect riders_eyeing(caught.board, 2).is_empty() and guess(caught.view_for(:mabel))[2] == 1.0
+}
+
+test "a caught rider's pass, and anyone else's swap, are read as usual" {
+  places = [2, 9, 10, 20, 29]
+  var caught = ride_with_brass_at(places, start: Start { caught: [:you] })
+  var usual = ride_with_brass_at(places)
+  for move in [Move.peek, :stay, :peek, :swap(:behind), :stay, :stay, :take_two] {
+    expect caught.play(move, :slips) and usual.play(move, :slips)
+  }
+
+  expect guess(caught.view_for(:otto)) == guess(usual.view_for(:otto))
+  expect riders_eyeing(caught.board, 1) == [:you] and riders_eyeing(caught.board, 2) == [:mabel]
 }

@@ -1,4 +1,5 @@
 import random
+import ../rules/board { Start }
 import ../rules/prizes { champions }
 import ../rules/ride { Ride }
 import ../rules/samples { play_all, ride_with_brass_at }
@@ -134,4 +135,12 @@ test "a rival finds a move however oddly the ride has gone" (ticket: Ticket, tri
       expect ride.board.allows(next_move(ride))
     }
   }
+}
+
+test "Otto follows an eager swap, unless its rider was caught bluffing" {
+  is_caught = each(false, true)
+  start = Start { caught: if is_caught { [:mabel] } else { [] }, iron: [4, 4, 2, 4] }
+  var ride = ride_with_brass_at([9, 12, 15, 20, 29], start: start)
+  play_all(edit ride, [:swap(:behind), :peek, :swap(:behind)])
+  expect next_move(ride) == if is_caught { Move.stay } else { Move.swap(:ahead) }
 }

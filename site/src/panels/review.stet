@@ -11,7 +11,7 @@ import ./tips { TipRow, tab_index }
 pub view Review(events: List<Event>) {
   // The first swap is where the guesses begin to get interesting.
   var step: Int = 1 + (events.find_where(entry => entry.deed is :swapped(_, _, _)) else 0)
-  live moment = look_back(game.number, game.moves, @step)
+  live moment = look_back(game.number, game.moves, @step, start: game.yours.board.start)
 
   <section class="panel review" aria-label="What everyone was thinking">
     <header>

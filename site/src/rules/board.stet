@@ -38,26 +38,33 @@ pub spec fn rings_in(event: Event) -> [Metal] {
 pub type Iron = Int where it >= 0
 pub type Reach = Int where 0 <= it <= ring_count
 
+// All that riders bring to a ride: their iron, indexed by rider, and who was caught bluffing in the
+// ride before. The defaults are a single ride's.
+pub data Start { iron: [Iron; 4] = [starting_iron; 4], caught: List<Rider> = [] }
+
 // `iron` and `seen_to` are indexed by rider. `winners` says who took each brass ring.
 pub type Board {
+  pub readonly start: Start,
   pub readonly seating: Seating,
   pub readonly turn: Size = 0,
   pub readonly dispensed: List<Metal> = [],
   pub readonly winners: List<Rider> = [],
   pub readonly events: List<Event> = [],
-  iron: [Iron; 4] = [starting_iron; 4],
+  iron: [Iron; 4],
   iron_spent_on_peeks: Int = 0,
   seen_to: [Reach; 4] = [0; 4],
 }
   // Each brass ring wins one prize, and no iron ring is made or lost.
   claim @winners.size == count_brass(@dispensed)
-  claim @iron.sum() + @iron_spent_on_peeks == 4 * starting_iron + @dispensed.size - @winners.size
+  claim @iron.sum() + @iron_spent_on_peeks == @start.iron.sum() + @dispensed.size - @winners.size
   // The events tell of every ring that has left, in order, and of every peek and every turn.
   claim @dispensed == @events.flat_map(rings_in)
   claim @iron_spent_on_peeks == peek_price * @events.count(event => event.deed is :peeked)
   claim @turn == @events.count(event => event.deed is not :peeked)
 
-pub fn Board.new(seating: Seating) -> Board { Board { seating } }
+pub fn Board.new(seating: Seating, start: Start = Start {}) -> Board {
+  Board { start, seating, iron: start.iron }
+}
 
 pub fn Board.iron_of(self, rider: Rider) -> Iron { @iron[Int(rider)] }
 

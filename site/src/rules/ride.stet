@@ -1,6 +1,8 @@
 // A ride is the public board and the hidden chute. The chute is private to this module, so the
 // rivals and the page learn about it only through `view_for` and `opened_chute`.
-import ./board { Board, Deed, Move, lap_count, peek_depth, peek_price, swap_price, turns_per_lap }
+import ./board {
+  Board, Deed, Move, Start, lap_count, peek_depth, peek_price, swap_price, turns_per_lap,
+}
 import ./chute { Chute, Metal, count_brass, ring_count }
 import ./seating { Rider, Seating, Side, neighbor }
 
@@ -22,10 +24,10 @@ pub type View {
   // The brass that the rider hasn't seen fits among the rings that they haven't seen.
   claim 0 <= @board.brass_left() - count_brass(@peeked) <= @board.rings_left() - @peeked.size
 
-pub fn Ride.new(take chute: Chute, seating: Seating) -> Ride {
+pub fn Ride.new(take chute: Chute, seating: Seating, start: Start) -> Ride {
   require chute.taken == 0
 
-  Ride { chute, board: Board(seating) }
+  Ride { chute, board: Board(seating, start: start) }
 }
 
 // Makes a move for the rider whose turn it is. Returns false if the rules don't allow it.
@@ -33,7 +35,7 @@ pub fn Ride.play(edit self, move: Move, grip: Grip) -> Bool {
   claim never panics
   claim result == (old @board).allows(move)
   claim if not result { identical(self, old self) }
-  claim @chute.rings == old @chute.rings
+  claim @chute.rings == old @chute.rings and @board.start == old @board.start
   claim if result { @chute.taken == old @chute.taken + rings_removed(move, grip) }
   claim if result { @board.events.size == old @board.events.size + 1 }
   claim move is :swap(_) or @board.seating == old @board.seating

@@ -1,13 +1,13 @@
 // Rides with a known load, for other tests to start from.
-import ./board { Move }
+import ./board { Move, Start }
 import ./chute { Chute, Metal, ring_count }
 import ./ride { Ride }
 import ./seating { Seating }
 
 // The horses carry you, Mabel, Otto and Vesper, in that order.
-pub fn ride_with_brass_at(places: [Int]) -> Ride {
+pub fn ride_with_brass_at(places: [Int], start: Start = Start {}) -> Ride {
   rings = List.filled_by(ring_count, at => if places.has(at) { Metal.brass } else { Metal.iron })
-  Ride(Chute.loaded(rings) else panic("a load has five brass rings"), Seating())
+  Ride(Chute.loaded(rings) else panic("a load has five brass rings"), Seating(), start)
 }
 
 pub fn play_all(edit ride: Ride, moves: [Move]) {

@@ -1,7 +1,7 @@
 // A ticket's number decides all of a ride's luck. So a ride is saved as its number and its moves,
 // a reload can't undo a fumble, and two friends with the same number get the same chute.
 import random { Rng }
-import ./board { Move }
+import ./board { Move, Start }
 import ./chute { Chute }
 import ./ride { Grip, Ride, after }
 import ./seating { Seating }
@@ -23,9 +23,9 @@ pub proof fn no_luck_is_shared(luck: Luck, turn: Size, other_luck: Luck, other_t
   }
 }
 
-pub fn fresh_ride(ticket: Ticket) -> Ride {
+pub fn fresh_ride(ticket: Ticket, start: Start = Start {}) -> Ride {
   var rng = random.new(ticket)
-  Ride(Chute.shuffled(edit rng), Seating.shuffled(edit rng))
+  Ride(Chute.shuffled(edit rng), Seating.shuffled(edit rng), start)
 }
 
 fn grip_on(ticket: Ticket, turn: Size) -> Grip {
@@ -57,38 +57,38 @@ pub spec fn played(ticket: Ticket, ride: Ride, move: Move) -> Ride {
 }
 
 // The ride of someone who made these moves one at a time, if each was allowed.
-pub spec fn ridden(ticket: Ticket, moves: [Move]) -> Ride? {
-  move = moves.last() else return fresh_ride(ticket)
-  ride = try ridden(ticket, moves[..moves.size - 1])
+pub spec fn ridden(ticket: Ticket, start: Start, moves: [Move]) -> Ride? {
+  move = moves.last() else return fresh_ride(ticket, start: start)
+  ride = try ridden(ticket, start, moves[..moves.size - 1])
   if ride.board.allows(move) { played(ticket, ride, move) } else { none }
 }
 
-pub proof fn a_broken_ride_stays_broken(ticket: Ticket, moves: [Move], count: Size) {
+pub proof fn a_broken_ride_stays_broken(ticket: Ticket, start: Start, moves: [Move], count: Size) {
   require count <= moves.size
-  claim if ridden(ticket, moves[..count]) is none { ridden(ticket, moves) is none }
+  claim if ridden(ticket, start, moves[..count]) is none { ridden(ticket, start, moves) is none }
 
   if count < moves.size {
-    a_broken_ride_stays_broken(ticket, moves[..moves.size - 1], count)
+    a_broken_ride_stays_broken(ticket, start, moves[..moves.size - 1], count)
   }
 }
 
 // Returns none if one of the moves breaks the rules.
-pub fn replay(ticket: Ticket, moves: [Move]) -> Ride? {
+pub fn replay(ticket: Ticket, moves: [Move], start: Start = Start {}) -> Ride? {
   // The moves come from storage, so they could be anything.
   claim never panics
 
   // A reload gives back the very ride that you left.
-  claim result == ridden(ticket, moves)
+  claim result == ridden(ticket, start, moves)
 
   // The review relies on this, since it steps through the moves and the events together.
   claim if result is some(replayed) { replayed.board.events.size == moves.size }
 
-  var ride = fresh_ride(ticket)
+  var ride = fresh_ride(ticket, start: start)
   for made, move in moves {
-    invariant ridden(ticket, moves[..made]) == ride
+    invariant ridden(ticket, start, moves[..made]) == ride
 
     if not play(ticket, edit ride, move) {
-      proof a_broken_ride_stays_broken(ticket, moves, made + 1)
+      proof a_broken_ride_stays_broken(ticket, start, moves, made + 1)
       return none
     }
   }

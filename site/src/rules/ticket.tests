@@ -83,3 +83,10 @@ test "a ticket keeps its chute, its horses and its fumbles" {
   expect fumbles_on(3).map(is_fumbled => if is_fumbled { "F" } else { "." }).join("")
     == "..FF..F...FF.FF...FF.F.F.FF..FFF....FF.FFF...F.."
 }
+
+test "a ride is replayed with the iron that its riders brought" {
+  moves = [Move.peek, Move.swap(:ahead)]
+  ride = replay(11, moves, start: Start { iron: [10, 9, 8, 7] }) else panic("both are allowed")
+  expect Rider.all.map(rider => ride.board.iron_of(rider)) == [6, 9, 8, 9]
+  expect replay(11, moves, start: Start { iron: [3, 4, 4, 4] }) is none
+}
