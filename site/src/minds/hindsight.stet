@@ -53,27 +53,4 @@ pub fn look_back(ticket: Ticket, moves: [Move], step: Int, start: Start = Start 
   Hindsight { rings, front: earlier.board.front(), latest: earlier.board.events.last(), minds }
 }
 
-// What a rider knew of the two rings that a swap put within their reach.
-pub type Motive = saw_brass(ring: Int) | saw_iron(ring: Int) | blind(ring: Int)
-
-pub fn motive_for(event: Event, rings: [Metal]) -> Motive? {
-  claim match result {
-    some(:saw_brass(ring)) => ring < event.seen_to and rings.get(ring) == :brass
-    some(:saw_iron(ring)) => ring < event.seen_to and rings.get(ring) == :iron
-    some(:blind(ring)) => event.seen_to <= ring < rings.size
-    none => true
-  }
-
-  :swapped(_, _, to) = event.deed else return none
-  in_line = event.front + to
-  if in_line >= rings.size { return none }
-  for ring in in_line..min(in_line + 2, event.seen_to) {
-    invariant ring == in_line or rings[in_line] == :iron
-
-    if rings[ring] == :brass { return :saw_brass(ring) }
-  }
-
-  if in_line < event.seen_to { :saw_iron(in_line) } else { :blind(in_line) }
-}
-
 expect look_back(3, [:peek, :stay], 1) is none

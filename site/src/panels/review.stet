@@ -1,7 +1,8 @@
 // After the ride: the true chute, and what each rider believed about it, move by move.
 import icons { Icon }
 import ../game
-import ../minds/hindsight { Hindsight, Mind, look_back, motive_for }
+import ../minds/hindsight { Hindsight, Mind, look_back }
+import ../rules/bluffs { motive_for }
 import ../rules/board { Event }
 import ../rules/chute { ring_count }
 import ../scene/figures { Portrait }

@@ -1,0 +1,50 @@
+// What lay behind each swap, which comes out once the chute is opened.
+import ./board { Event }
+import ./chute { Metal }
+import ./seating { Rider }
+
+// What a rider knew of the two rings that a swap put within their reach.
+pub type Motive = saw_brass(ring: Int) | saw_iron(ring: Int) | blind(ring: Int)
+
+pub fn motive_for(event: Event, rings: [Metal]) -> Motive? {
+  claim match result {
+    some(:saw_brass(ring)) => ring < event.seen_to and rings.get(ring) == :brass
+    some(:saw_iron(ring)) => ring < event.seen_to and rings.get(ring) == :iron
+    some(:blind(ring)) => event.seen_to <= ring < rings.size
+    none => true
+  }
+
+  // The review calls a swap a bluff just when it gets its rider caught.
+  claim (result is some(:saw_iron(_))) == is_bluff(event, rings)
+
+  :swapped(_, _, to) = event.deed else return none
+  in_line = event.front + to
+  if in_line >= rings.size { return none }
+  for ring in in_line..min(in_line + 2, event.seen_to) {
+    invariant ring == in_line or rings[in_line] == :iron
+
+    if rings[ring] == :brass { return :saw_brass(ring) }
+  }
+
+  if in_line < event.seen_to { :saw_iron(in_line) } else { :blind(in_line) }
+}
+
+// This has README.md's words, and doesn't go by `motive_for`, so that a slip in that shows.
+pub spec fn is_bluff(event: Event, rings: [Metal]) -> Bool {
+  :swapped(_, _, to) = event.deed else return false
+  in_line = event.front + to
+  saw_iron = in_line < event.seen_to and rings.get(in_line) == :iron
+  saw_brass_next = in_line + 1 < event.seen_to and rings.get(in_line + 1) == :brass
+  saw_iron and not saw_brass_next
+}
+
+// `rings` is the opened chute.
+pub fn bluffers(events: [Event], rings: [Metal]) -> List<Rider> {
+  claim every rider: Rider {
+    result.has(rider) == events.any(event => event.rider == rider and is_bluff(event, rings))
+  }
+
+  Rider.all.filter(rider => {
+    events.any(event => event.rider == rider and motive_for(event, rings) is some(:saw_iron(_)))
+  })
+}
