@@ -39,7 +39,7 @@ pub fn score_of(board: Board, rider: Rider) -> Score {
 }
 
 // Iron only breaks a tie.
-fn Score.beats(self, other: Score) -> Bool { (@points, @iron) > (other.points, other.iron) }
+pub fn Score.beats(self, other: Score) -> Bool { (@points, @iron) > (other.points, other.iron) }
 
 // Counts from 1. Riders who are level on both points and iron share a place.
 pub fn place_of(board: Board, rider: Rider) -> Int {
