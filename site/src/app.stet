@@ -39,7 +39,7 @@ view Page() {
       <div class="ride">
         <div class="stage">
           <Carousel board={@board} spin={motion.spin} act={motion.act}/>
-          if not @board.is_over() { <LapSign board={@board}/> }
+          if not @board.is_over() { <LapSign board={@board} evening={game.evening}/> }
           if game.has_ended { <Podium board={@board}/> }
         </div>
         if game.has_ended {

@@ -1,10 +1,11 @@
-// The ride that's being played. It's saved after every move.
+// The ride that's being played, and its evening if it has one. They're saved after every move.
 import json { Json }
 import storage
 import ./minds/rivals { beliefs }
 import ./minds/turns { play_for_rival, play_for_you }
 import ./record
-import ./rules/board { Move }
+import ./rules/board { Move, Start }
+import ./rules/evening { Evening, replay_evening }
 import ./rules/outcomes { is_underway }
 import ./rules/prizes { champions }
 import ./rules/ticket { Ticket, fresh_ride, replay }
@@ -14,8 +15,17 @@ import ./scene/motion
 // How long a tab waits to hear more from another tab before it moves the rivals itself.
 const handover_time = 5s
 
+// `earlier` has the moves of each ride before the one in play.
+data SavedEvening { first_ticket: Ticket, earlier: List<List<Move>> }
+
 // `is_practice` says that the ride was finished after its ticket had already counted.
-data Saved { ticket: Ticket? = none, moves: List<Move> = [], is_practice: Bool = false }
+data Saved {
+  ticket: Ticket? = none,
+  moves: List<Move> = [],
+  is_practice: Bool = false,
+  evening: SavedEvening? = none,
+}
+
 Saved is Json
 
 live saved = storage.slot("brass-ring-ride", Saved {}, on.outside_change: follow_other_tab())
@@ -23,6 +33,7 @@ live saved = storage.slot("brass-ring-ride", Saved {}, on.outside_change: follow
 pub var number: Ticket = 1
 pub var moves: List<Move> = []
 pub var is_practice = false
+pub var evening: Evening? = none
 var ride = fresh_ride(1)
 var is_playing_out = false
 
@@ -47,22 +58,37 @@ pub fn make_move(move: Move) {
 
 pub fn random_ticket() -> Ticket { 1 + Random.below(99_999) }
 
-pub fn start(ticket: Ticket) {
+pub fn start(ticket: Ticket, is_evening: Bool = false) {
+  fresh = beginning(ticket, is_evening)
   if @leaving_is_a_loss { record.add(@number, false) }
-  fresh = Saved { ticket }
   @saved.set(fresh)
   resume(fresh, 0s)
 }
 
+fn beginning(ticket: Ticket, is_evening: Bool) -> Saved {
+  if not is_evening { return Saved { ticket } }
+  Saved { ticket, evening: SavedEvening { first_ticket: ticket, earlier: [] } }
+}
+
+pub fn next_ride() {
+  next = @evening?.next(@moves) else return
+  shown = copy @saved.value
+  moved_on = Saved { ticket: next.ticket(), evening: to_save(next) }
+
+  // If another tab has got there first, this one only catches up.
+  @saved.change(it => if it == shown { it = copy moved_on })
+  resume(@saved.value, 0s)
+}
+
 fn follow_other_tab() { resume(@saved.value, handover_time) }
 
-// A saved ride that breaks the rules, or has lost its ticket, starts again from its beginning.
+// A saved ride or evening that breaks the rules, or has lost its ticket, starts again from its
+// beginning.
 fn resume(from: Saved, delay: Duration) {
-  @number = from.ticket else random_ticket()
-  replayed = if from.ticket is none { none } else { replay(@number, from.moves) }
-  @moves = if replayed is none { [] } else { from.moves }
-  @is_practice = from.is_practice
-  @ride = replayed else fresh_ride(@number)
+  if not load(from) {
+    ticket = from.evening?.first_ticket else from.ticket else random_ticket()
+    if not load(beginning(ticket, from.evening is not none)) { panic("a beginning breaks no rule") }
+  }
 
   // A new ticket is yours at once. But a ride that can't be read may be a newer version's, so only
   // a move replaces that.
@@ -72,8 +98,37 @@ fn resume(from: Saved, delay: Duration) {
   play_on(none, delay)
 }
 
+// Returns false, and changes nothing, if the save is damaged.
+fn load(from: Saved) -> Bool {
+  ticket = from.ticket else return false
+  var reached: Evening? = none
+  if from.evening is some(kept) {
+    reached = replay_evening(kept.first_ticket, kept.earlier)
+    if reached?.ticket() != ticket { return false }
+  }
+
+  @ride = replay(ticket, from.moves, start: reached?.start else Start {}) else return false
+  @evening = reached
+  @number = ticket
+  @moves = from.moves
+  @is_practice = from.is_practice
+  true
+}
+
 fn save() {
-  @saved.set(Saved { ticket: @number, moves: @moves, is_practice: @is_practice })
+  @saved.set(Saved {
+    ticket: @number,
+    moves: @moves,
+    is_practice: @is_practice,
+    evening: @evening.map(current => to_save(current)),
+  })
+}
+
+fn to_save(current: Evening) -> SavedEvening {
+  SavedEvening {
+    first_ticket: current.first_ticket,
+    earlier: current.earlier.map(past => past.moves),
+  }
 }
 
 // Plays your move, if there is one, and then the rivals' until it's your turn.

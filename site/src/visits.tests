@@ -7,6 +7,8 @@
 import json
 import test_tabs { BrowserTab, becomes_true, css, open_blank_tab }
 import ./rules/board { Move }
+import ./rules/samples { plain_ride }
+import ./rules/ticket { Ticket }
 
 // Opens the page on a saved ride. `moves` has everyone's moves so far, so a test can set the scene.
 pub fn open_ride(ticket: Int, moves: List<Move> = []) -> BrowserTab {
@@ -46,6 +48,50 @@ pub fn climb_on(tab: BrowserTab, ticket: Int) {
   tab.click("New ride")
   tab.type(css("dialog input"), "{ticket}")
   tab.click("Climb on")
+}
+
+// Leaves the booth open, with an evening chosen.
+pub fn choose_evening(tab: BrowserTab, ticket: Int) {
+  tab.click("New ride")
+  tab.click("Evening")
+  tab.type(css("dialog input"), "{ticket}")
+}
+
+pub fn begin_evening(tab: BrowserTab, ticket: Int) {
+  choose_evening(tab, ticket)
+  tab.click("Climb on")
+}
+
+pub fn open_evening(ticket: Int) -> BrowserTab {
+  tab = open_ride(3)
+  begin_evening(tab, ticket)
+  tab
+}
+
+pub fn saved_ride(tab: BrowserTab) -> Text {
+  tab.stored(:local, "brass-ring-ride") else panic("a ride is saved")
+}
+
+// Replaces the moves of the ride in play, since the rivals wouldn't make them on their own.
+pub fn set_moves(tab: BrowserTab, moves: List<Move>) {
+  var saved = json.decode<json.Tree>(saved_ride(tab))
+  expect saved.put("moves", json.decode<json.Tree>(json.encode(moves)))
+  tab.store(:local, "brass-ring-ride", saved.json())
+}
+
+// Rides the ticket in play to its result. After `opening`, everyone stays put and takes one.
+pub fn ride_plainly(tab: BrowserTab, opening: List<Move> = []) {
+  moves = plain_ride(json.parse(saved_ride(tab)).at("ticket").decode<Ticket>(), opening: opening)
+
+  // The page makes the last move, so that the ride counts. But a rival may not make a plain one.
+  set_moves(tab, moves[..moves.size - 1])
+  play_to_the_end(tab)
+  set_moves(tab, moves)
+}
+
+// A figure from each rider's card, in the order you, Mabel, Otto, Vesper.
+pub fn on_cards(tab: BrowserTab, figure: Str) -> Text {
+  tab.texts(css(".queue .{figure} b")).join(", ")
 }
 
 // Oldest first.

@@ -1,14 +1,16 @@
-// The ticket booth, where you start another ride.
+// The ticket booth, where you start another ride or an evening.
 import widgets/dialog
 import ../game
+import ../rules/evening { Evening }
 import ../rules/outcomes { is_underway }
 import ../rules/ticket { Ticket }
 
 pub view Booth(on.close) {
   var wanted: Ticket? = game.random_ticket()
+  var is_evening = false
 
   fn climb_on() {
-    game.start(@wanted else return)
+    game.start(@wanted else return, is_evening: @is_evening)
     on.close()
   }
 
@@ -18,10 +20,22 @@ pub view Booth(on.close) {
       <p>
         "You hold ticket {game.number}. A friend with the same number gets the same chute and the same horse."
       </p>
+      <div class="segmented" role="group" aria-label="What to climb on">
+        <button type="button" aria-pressed={not @is_evening} on.click={@is_evening = false}>
+          "Single ride"
+        </button>
+        <button type="button" aria-pressed={@is_evening} on.click={@is_evening = true}>
+          "Evening"
+        </button>
+      </div>
       <label>
         "Your next ticket, from 1 to 99999"
         <input inputmode="numeric" value={edit @wanted}/>
       </label>
+      if @is_evening and @wanted is some(wanted) {
+        tickets = Evening(wanted).tickets()
+        <p>"Three rides, on tickets {tickets[0]}, {tickets[1]} and {tickets[2]}."</p>
+      }
       if is_underway(game.yours.board) {
         <p class="muted">"You'll leave the ride that you're on."</p>
       }

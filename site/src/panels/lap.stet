@@ -1,10 +1,11 @@
 // A sign in the corner of the stage, with the lap and the order of its turns.
 import ../rules/board { Board, lap_count }
+import ../rules/evening { Evening, rides_per_evening }
 import ../rules/seating { Rider }
 import ../scene/figures { Portrait }
 import ../words { names }
 
-pub view LapSign(board: Board) {
+pub view LapSign(board: Board, evening: Evening?) {
   live is_trading = board.phase() == :trading
   live order: List<Rider> = if @is_trading { board.traders() } else { board.seating.riders[..] }
 
@@ -21,5 +22,8 @@ pub view LapSign(board: Board) {
         <span class.done={place < board.turn % 4}><Portrait rider={rider}/></span>
       }
     </div>
+    if evening is some(current) {
+      <p class="which-ride">"Ride {current.earlier.size + 1} of {rides_per_evening}"</p>
+    }
   </div>
 }

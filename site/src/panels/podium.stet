@@ -33,7 +33,7 @@ pub view Podium(board: Board) {
       }
     </ol>
     <div class="row">
-      <button class="primary" on.click={game.start(game.random_ticket())}>"Ride again"</button>
+      <Onward/>
       if record.rides > 0 {
         <p class="record">
           "You've won {record.wins} of {record.rides.with_noun("ride", "rides")}."
@@ -41,6 +41,21 @@ pub view Podium(board: Board) {
       }
     </div>
   </section>
+}
+
+view Onward() {
+  match game.evening {
+    none => <button class="primary" on.click={game.start(game.random_ticket())}>
+      "Ride again"
+    </button>
+    some(evening) if evening.is_last_ride() => <button
+      class="primary"
+      on.click={game.start(game.random_ticket(), is_evening: true)}
+    >
+      "Another evening"
+    </button>
+    some(_) => <button class="primary" on.click={game.next_ride()}>"Next ride"</button>
+  }
 }
 
 fn verdict(winners: [Rider]) -> Text {

@@ -63,7 +63,7 @@ pub type Board {
   claim @turn == @events.count(event => event.deed is not :peeked)
 
 pub fn Board.new(seating: Seating, start: Start = Start {}) -> Board {
-  Board { start, seating, iron: start.iron }
+  Board { start: copy start, seating, iron: start.iron }
 }
 
 pub fn Board.iron_of(self, rider: Rider) -> Iron { @iron[Int(rider)] }
