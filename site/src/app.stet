@@ -11,6 +11,7 @@ import ./panels/podium { Podium }
 import ./panels/review { Review }
 import ./panels/riders { Queue, Shelf }
 import ./panels/rings { Rings }
+import ./panels/scorecard { Scorecard }
 import ./rules/seating { Rider }
 import ./scene/carousel { Carousel }
 import ./scene/motion
@@ -43,6 +44,9 @@ view Page() {
           if game.has_ended { <Podium board={@board}/> }
         </div>
         if game.has_ended {
+          if game.evening is some(evening) and game.next_start is some(next_start) {
+            <Scorecard evening={evening} board={@board} next_start={next_start}/>
+          }
           <Review key={game.number} events={@board.events}/>
         } else {
           <Rings board={@board} chances={game.your_guesses}/>
@@ -51,7 +55,7 @@ view Page() {
       </div>
       <div class="sideshow">
         <Shelf board={@board}/>
-        <Queue board={@board} active={@active}/>
+        <Queue board={@board} evening={game.evening} active={@active}/>
         <Journal events={@board.events}/>
       </div>
     </main>

@@ -5,7 +5,7 @@ import ./minds/rivals { beliefs }
 import ./minds/turns { play_for_rival, play_for_you }
 import ./record
 import ./rules/board { Move, Start }
-import ./rules/evening { Evening, replay_evening }
+import ./rules/evening { Evening, replay_evening, start_after }
 import ./rules/outcomes { is_underway }
 import ./rules/prizes { champions }
 import ./rules/ticket { Ticket, fresh_ride, replay }
@@ -42,6 +42,9 @@ pub live yours = @ride.view_for(:you)
 pub live your_guesses = beliefs(@yours)
 
 pub live has_ended = @ride.board.is_over() and not @is_playing_out
+
+// The iron that riders will carry over, and who was caught. It's none until the ride is over.
+pub live next_start = start_after(@ride)
 
 pub live is_your_turn =
   not @is_playing_out and not @ride.board.is_over() and @ride.board.mover() == :you

@@ -4,6 +4,27 @@ import ./rules/seating { Rider }
 
 pub fn names(riders: [Rider]) -> Text { riders.map(rider => rider.label).join(", ") }
 
+fn joined(riders: [Rider]) -> Text { riders.map(rider => rider.label).join(" and ") }
+
+pub type Contest = ride | evening
+
+pub fn verdict(winners: [Rider], contest: Contest) -> Text {
+  match winners {
+    [] => "Nobody won a thing"
+    [:you] => "You win the {contest.name}!"
+    [rival] => "{rival.label} wins the {contest.name}"
+    else => "{joined(winners)} share the {if contest == :ride { "win" } else { "evening" }}"
+  }
+}
+
+pub fn catches(caught: [Rider]) -> Text {
+  match caught {
+    [] => "Nobody bluffed in this ride."
+    [rival] if rival != :you => "{rival.label} was caught bluffing."
+    else => "{joined(caught)} were caught bluffing."
+  }
+}
+
 // Only a certainty is shown as 0% or 100%.
 pub fn percent(chance: F64) -> Text {
   if chance <= 0.0 { return "0%" }
@@ -37,3 +58,5 @@ pub fn narrate(event: Event) -> Text {
 
 expect percent(0.001) == "1%" and percent(0.999) == "99%" and percent(1.0 / 6.0) == "17%"
 expect percent(0.0) == "0%" and percent(1.0) == "100%"
+expect verdict([:you, :otto], :ride) == "You and Otto share the win"
+expect catches([:you, :vesper]) == "You and Vesper were caught bluffing."

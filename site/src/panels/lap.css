@@ -2,4 +2,4 @@
 strong { margin-inline-end: 0.3em; color: var(--brass); font-family: var(--font-heading) }
 .order { display: flex; gap: 0.25em; margin-top: 0.2em }
 .done { opacity: 0.3 }
-.which-ride { margin-top: 0.2em; font-weight: 700 }
+.which-ride { left: auto; right: 0.6em }

@@ -1,4 +1,4 @@
-// A sign in the corner of the stage, with the lap and the order of its turns.
+// Signs in the corners of the stage: the lap and the order of its turns, and an evening's ride.
 import ../rules/board { Board, lap_count }
 import ../rules/evening { Evening, rides_per_evening }
 import ../rules/seating { Rider }
@@ -22,8 +22,10 @@ pub view LapSign(board: Board, evening: Evening?) {
         <span class.done={place < board.turn % 4}><Portrait rider={rider}/></span>
       }
     </div>
-    if evening is some(current) {
-      <p class="which-ride">"Ride {current.earlier.size + 1} of {rides_per_evening}"</p>
-    }
   </div>
+  if evening is some(current) {
+    <p class="lap-sign which-ride">
+      <strong>"Ride {current.earlier.size + 1} of {rides_per_evening}"</strong>
+    </p>
+  }
 }

@@ -6,10 +6,11 @@ import ../rules/prizes { champions, place_of, prizes_of, score_of }
 import ../rules/seating { Rider }
 import ../scene/figures { Portrait }
 import ../scene/toys { Toy }
+import ../words { verdict }
 
 pub view Podium(board: Board) {
   <section class="podium" aria-label="The result">
-    <h2 tabindex="-1" autofocus>{verdict(champions(board))}</h2>
+    <h2 tabindex="-1" autofocus>{verdict(champions(board), :ride)}</h2>
     if board.brass_left() > 0 {
       <p>"The music stopped with {board.brass_left()} brass still in the chute."</p>
     }
@@ -57,14 +58,3 @@ view Onward() {
     some(_) => <button class="primary" on.click={game.next_ride()}>"Next ride"</button>
   }
 }
-
-fn verdict(winners: [Rider]) -> Text {
-  match winners {
-    [] => "Nobody won a thing"
-    [:you] => "You win the ride!"
-    [rival] => "{rival.label} wins the ride"
-    else => "{winners.map(rider => rider.label).join(" and ")} share the win"
-  }
-}
-
-expect verdict([:you, :otto]) == "You and Otto share the win"

@@ -30,3 +30,5 @@ small { color: var(--faded); font-size: 0.75rem; line-height: 1.2 }
 .figure b { font: 700 1.2rem / 1.2 var(--font-heading) }
 .iron b { color: #cdd4e2 }
 .points b { color: var(--brass) }
+.exposed { color: #ff9d7a; font-weight: 700 }
+.total { min-width: 1.7rem }

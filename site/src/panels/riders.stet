@@ -1,5 +1,6 @@
 // The prize shelf, and the queue of riders with what each of them holds.
 import ../rules/board { Board }
+import ../rules/evening { Evening }
 import ../rules/prizes { Prize, prizes_of, score_of }
 import ../rules/seating { Rider }
 import ../scene/figures { Portrait }
@@ -39,7 +40,7 @@ pub view Shelf(board: Board) {
 }
 
 // The rows stay in one order and are moved by style, so that a swap can be seen to happen.
-pub view Queue(board: Board, active: Rider?) {
+pub view Queue(board: Board, evening: Evening?, active: Rider?) {
   <ul class="queue" aria-label="Riders">
     for rider in Rider.all {
       horse = board.seating.horse_of(rider)
@@ -51,10 +52,19 @@ pub view Queue(board: Board, active: Rider?) {
           <strong>
             {rider.label} for prize in prizes_of(board, rider) { <Toy prize={prize}/> }
           </strong>
-          <small>{reputation(rider)}</small>
+          if board.start.caught.has(rider) {
+            <small class="exposed">"Caught bluffing"</small>
+          } else {
+            <small>{reputation(rider)}</small>
+          }
         </div>
         <div class="figure iron"><b>"{score.iron}"</b><small>"iron"</small></div>
         <div class="figure points"><b>"{score.points}"</b><small>"points"</small></div>
+        if evening is some(current) {
+          <div class="figure total">
+            <b>"{current.total(board, rider)}"</b><small>"total"</small>
+          </div>
+        }
       </li>
     }
   </ul>
