@@ -40,12 +40,23 @@ view Page() {
       <div class="ride">
         <div class="stage">
           <Carousel board={@board} spin={motion.spin} act={motion.act}/>
-          if not @board.is_over() { <LapSign board={@board} evening={game.evening}/> }
+          if not @board.is_over() {
+            <LapSign
+              board={@board}
+              evening={game.evening}
+              is_practice_evening={game.is_practice_evening}
+            />
+          }
           if game.has_ended { <Podium board={@board}/> }
         </div>
         if game.has_ended {
           if game.evening is some(evening) and game.next_start is some(next_start) {
-            <Scorecard evening={evening} board={@board} next_start={next_start}/>
+            <Scorecard
+              evening={evening}
+              board={@board}
+              next_start={next_start}
+              is_practice={game.is_practice_evening}
+            />
           }
           <Review key={game.number} events={@board.events}/>
         } else {

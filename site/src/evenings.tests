@@ -9,7 +9,7 @@ with test_tabs
 
 // Which ride the sign says this is, and the ticket that the booth says you hold.
 fn whereabouts(tab: BrowserTab) -> Text {
-  "{tab.texts(css(".which-ride")).join("")}. {held_ticket(tab).cut('.').0}."
+  "{tab.texts(css(".which-ride strong")).join("")}. {held_ticket(tab).cut('.').0}."
 }
 
 test "a newcomer starts on a single ride, and so does anyone who doesn't ask for an evening" {

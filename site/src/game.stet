@@ -6,7 +6,7 @@ import ./minds/turns { play_for_rival, play_for_you }
 import ./record
 import ./rules/board { Move, Start }
 import ./rules/evening { Evening, replay_evening, start_after }
-import ./rules/outcomes { is_underway }
+import ./rules/outcomes { is_evening_underway, is_underway }
 import ./rules/prizes { champions }
 import ./rules/ticket { Ticket, fresh_ride, replay }
 import ./scene/layout { resting_spin }
@@ -16,7 +16,7 @@ import ./scene/motion
 const handover_time = 5s
 
 // `earlier` has the moves of each ride before the one in play.
-data SavedEvening { first_ticket: Ticket, earlier: List<List<Move>> }
+data SavedEvening { first_ticket: Ticket, earlier: List<List<Move>>, is_practice: Bool }
 
 // `is_practice` says that the ride was finished after its ticket had already counted.
 data Saved {
@@ -34,6 +34,7 @@ pub var number: Ticket = 1
 pub var moves: List<Move> = []
 pub var is_practice = false
 pub var evening: Evening? = none
+var was_practice_evening = false
 var ride = fresh_ride(1)
 var is_playing_out = false
 
@@ -49,8 +50,23 @@ pub live next_start = start_after(@ride)
 pub live is_your_turn =
   not @is_playing_out and not @ride.board.is_over() and @ride.board.mover() == :you
 
-// The booth warns of this, and `start` acts on it.
+// An evening that began as one that counts can still be spoiled, as when an old save is put back.
+pub live is_practice_evening = @evening is some(current)
+  and (@was_practice_evening
+    or @is_practice
+    or record.spoils(current, current.rides_finished(@ride.board)))
+
+// The booth warns of these two, and `start` acts on them.
 pub live leaving_is_a_loss = is_underway(@ride.board) and not record.has(@number)
+
+pub live leaving_loses_evening = @evening is some(current)
+  and is_evening_underway(current, @ride.board)
+  and not @is_practice_evening
+
+// Whether an evening would be practice, once you had left this ride for it.
+pub fn would_be_practice(next: Evening) -> Bool {
+  record.spoils(next, 0) or (@leaving_is_a_loss and next.tickets().has(@number))
+}
 
 // The rivals give you a moment to get your bearings.
 task open { resume(@saved.value, 1s) }
@@ -62,21 +78,23 @@ pub fn make_move(move: Move) {
 pub fn random_ticket() -> Ticket { 1 + Random.below(99_999) }
 
 pub fn start(ticket: Ticket, is_evening: Bool = false) {
-  fresh = beginning(ticket, is_evening)
+  // The evening goes first, since counting its ride as left would spoil it.
+  if @leaving_loses_evening and @evening is some(left) { record.add_evening(left, false) }
   if @leaving_is_a_loss { record.add(@number, false) }
+  fresh = beginning(ticket, is_evening)
   @saved.set(fresh)
   resume(fresh, 0s)
 }
 
 fn beginning(ticket: Ticket, is_evening: Bool) -> Saved {
   if not is_evening { return Saved { ticket } }
-  Saved { ticket, evening: SavedEvening { first_ticket: ticket, earlier: [] } }
+  Saved { ticket, evening: to_save(Evening(ticket), record.spoils(Evening(ticket), 0)) }
 }
 
 pub fn next_ride() {
   next = @evening?.next(@moves) else return
   shown = copy @saved.value
-  moved_on = Saved { ticket: next.ticket(), evening: to_save(next) }
+  moved_on = Saved { ticket: next.ticket(), evening: to_save(next, @is_practice_evening) }
 
   // If another tab has got there first, this one only catches up.
   @saved.change(it => if it == shown { it = copy moved_on })
@@ -115,6 +133,7 @@ fn load(from: Saved) -> Bool {
   @number = ticket
   @moves = from.moves
   @is_practice = from.is_practice
+  @was_practice_evening = from.evening?.is_practice else false
   true
 }
 
@@ -123,14 +142,15 @@ fn save() {
     ticket: @number,
     moves: @moves,
     is_practice: @is_practice,
-    evening: @evening.map(current => to_save(current)),
+    evening: @evening.map(current => to_save(current, @was_practice_evening)),
   })
 }
 
-fn to_save(current: Evening) -> SavedEvening {
+fn to_save(current: Evening, as_practice: Bool) -> SavedEvening {
   SavedEvening {
     first_ticket: current.first_ticket,
     earlier: current.earlier.map(past => past.moves),
+    is_practice: as_practice,
   }
 }
 
@@ -147,11 +167,15 @@ action play_on(your_move: Move?, delay: Duration) {
 fn play_out(move: Move) {
   @moves.push(move)
   @is_practice = @ride.board.is_over() and record.has(@number)
+  @was_practice_evening = @is_practice_evening
 
   // Another tab may be about to make the same last move. It has to hear of the move before it hears
   // of the record, or it would take this finish for practice.
   save()
   if @ride.board.is_over() { record.add(@number, champions(@ride.board).has(:you)) }
+  if @evening is some(current) and current.is_over(@ride.board) and not @is_practice_evening {
+    record.add_evening(current, current.champions(@ride.board).has(:you))
+  }
 
   @is_playing_out = true
   await motion.act_out(@ride.board.events.last() else panic("every move is recorded"))

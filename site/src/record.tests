@@ -2,7 +2,11 @@ import json
 import random
 import test_tabs { BrowserTab, becomes_true, css, open_blank_tab, open_tab, role, wait }
 import ./rules/board { Move }
-import ./visits { climb_on, journal, open_ride, plain_moves, play_to_the_end }
+import ./rules/samples { plain_ride }
+import ./visits {
+  begin_evening, choose_evening, climb_on, journal, open_evening, open_ride, plain_moves,
+  play_to_the_end, ride_evening, ride_plainly, saved_ride, set_moves,
+}
 
 with test_tabs
 
@@ -10,8 +14,8 @@ with test_tabs
 fn up_to_ring_29() -> List<Move> { plain_moves(28, :take_one) + List.filled(4, Move.stay) }
 
 // Each ticket that has counted, and whether you won it.
-fn counted(tab: BrowserTab) -> List<(Int, Bool)> {
-  text = tab.stored(:local, "brass-ring-record") else return []
+fn counted(tab: BrowserTab, key: Str = "brass-ring-record") -> List<(Int, Bool)> {
+  text = tab.stored(:local, key) else return []
   json.decode<List<Outcome>>(text).map(outcome => (outcome.ticket, outcome.is_win))
 }
 
@@ -220,4 +224,154 @@ test "the record and the booth agree with a plain list" {
     expect counted(tab) == first_results.map((number, is_win) => (number, is_win))
     expect booth_warns(tab) == (has_moved and not is_over and not first_results.has(ticket))
   }
+}
+
+fn evenings_counted(tab: BrowserTab) -> List<(Int, Bool)> {
+  counted(tab, key: "brass-ring-evenings")
+}
+
+// Whether the booth warns of a lost ride, and of a lost evening.
+fn losses_warned_of(tab: BrowserTab) -> (Bool, Bool) {
+  tab.click("New ride")
+  warnings = tab.texts(css("dialog p", showing: "will count as a loss"))
+  tab.click("Cancel")
+  (warnings.any(line => line.starts_with("Ticket")), warnings.any(line => line.contains("evening")))
+}
+
+fn booth_says_practice(tab: BrowserTab, ticket: Int) -> Bool {
+  choose_evening(tab, ticket)
+  says = tab.has_text(role(:dialog), "will be practice")
+  tab.click("Cancel")
+  says
+}
+
+fn calls_evening_practice(tab: BrowserTab) -> Bool {
+  tab.has_text(css(".scorecard"), "This evening was practice")
+}
+
+test "an evening has its own line in the record, where a shared win is a win" {
+  set_time_limit(120s)
+  tab = open_evening(11)
+  ride_evening(tab)
+  expect tab.texts(css(".record")) == ["You've won 1 of 3 rides.", "You've won 0 of 1 evening."]
+  begin_evening(tab, 22)
+  ride_evening(tab)
+  for _ in 0..2 {
+    expect tab.texts(css(".record")) == ["You've won 1 of 6 rides.", "You've won 1 of 2 evenings."]
+    expect not calls_evening_practice(tab) and losses_warned_of(tab) == (false, false)
+    tab.reload()
+  }
+}
+
+test "an evening on a ticket that has counted is practice, and costs nothing to leave" {
+  tab = open_evening(99_999)
+  ride_evening(tab)
+  before = (counted(tab), evenings_counted(tab))
+  expect before.0.map(outcome => outcome.0) == [99_999, 1, 2] and before.1 == [(99_999, false)]
+  expect [99_996, 99_997, 2, 3].map(ticket => booth_says_practice(tab, ticket))
+    == [false, true, true, false]
+  begin_evening(tab, 2)
+  expect tab.has_text(css(".which-ride"), "Practice evening")
+  tab.click("Stay put")
+  expect losses_warned_of(tab) == (false, false)
+  climb_on(tab, 5)
+  expect (counted(tab), evenings_counted(tab)) == before
+}
+
+test "leaving between rides loses the evening, and leaving a ride loses both" {
+  tab = open_evening(11)
+  expect losses_warned_of(tab) == (false, false)
+  ride_plainly(tab)
+  presses = each(0..3)
+  for button in ["Next ride", "Stay put"][..presses] { tab.click(button) }
+  has_moved = presses == 2
+  expect losses_warned_of(tab) == (has_moved, true)
+  climb_on(tab, 3)
+  expect counted(tab) == if has_moved { [(11, true), (12, false)][..] } else { [(11, true)] }
+  expect evenings_counted(tab) == [(11, false)] and booth_says_practice(tab, 12) == has_moved
+}
+
+test "the same evening afresh is free before your first move, and then a loss and practice" {
+  tab = open_evening(11)
+  begin_evening(tab, 11)
+  expect not tab.has_text(css(".which-ride"), "Practice") and evenings_counted(tab).is_empty()
+  tab.click("Peek")
+  expect losses_warned_of(tab) == (true, true) and booth_says_practice(tab, 11)
+  begin_evening(tab, 11)
+  ride_evening(tab)
+  expect calls_evening_practice(tab) and evenings_counted(tab) == [(11, false)]
+}
+
+test "the ride that you leave can make an evening practice, though its other rides count" {
+  tab = open_ride(12)
+  tab.click("Peek")
+  choose_evening(tab, 11)
+  expect tab.is_visible("Ticket 12 will count as a loss in your record.")
+  expect tab.has_text(role(:dialog), "will be practice")
+  tab.click("Climb on")
+  for ride in 1..=3 {
+    ride_plainly(tab)
+    for _ in 0..2 {
+      expect result_in(tab).0 == (ride == 2) and calls_evening_practice(tab) == (ride == 3)
+      tab.reload()
+    }
+
+    expect losses_warned_of(tab) == (false, false)
+    if ride < 3 { tab.click("Next ride") }
+  }
+
+  expect tab.texts(css(".record")) == ["You've won 1 of 3 rides."]
+}
+
+test "a damaged evening costs nothing, and can't count on a ticket that it had finished" {
+  tab = open_evening(11)
+  ride_plainly(tab)
+  tab.click("Next ride")
+  tab.click("Peek")
+  damage = each(`"take_two"`, `"dance"`)
+  tab.store(:local, "brass-ring-ride", saved_ride(tab).replace(`"peek"`, damage))
+  tab.reload()
+  expect losses_warned_of(tab) == (false, false)
+  if damage == `"take_two"` {
+    tab.click("Stay put")
+    expect tab.has_text(css(".which-ride"), "Practice") and losses_warned_of(tab) == (false, false)
+  }
+
+  climb_on(tab, 3)
+  expect counted(tab) == [(11, true)] and evenings_counted(tab).is_empty()
+}
+
+test "an old save that's put back can't count an evening on a ticket that has counted since" {
+  tab = open_evening(22)
+  unspoiled = saved_ride(tab)
+  climb_on(tab, each(22, 23, 24))
+  tab.click("Peek")
+  climb_on(tab, 3)
+  tab.store(:local, "brass-ring-ride", unspoiled)
+  ride_evening(tab)
+  expect calls_evening_practice(tab) and evenings_counted(tab).is_empty()
+}
+
+test "an evening that ends in three tabs counts once, and none calls it practice" {
+  first = open_evening(22)
+  for _ in 0..2 {
+    ride_plainly(first)
+    first.click("Next ride")
+  }
+
+  moves = plain_ride(24)
+  set_moves(first, moves[..moves.size - 1])
+  first.close()
+  for tab in [open_tab("/"), open_tab("/"), open_tab("/")] {
+    expect result_in(tab) == (false, "You've won 0 of 3 rides.You've won 1 of 1 evening.")
+    expect not calls_evening_practice(tab)
+  }
+}
+
+test "an evening that's left in two tabs is one loss" {
+  tabs = [open_evening(11), open_tab("/")]
+  tabs[0].click("Peek")
+  for tab in tabs { tab.click("New ride") }
+  for tab in tabs { tab.click("Climb on") }
+  expect counted(tabs[0]) == [(11, false)] and evenings_counted(tabs[0]) == [(11, false)]
 }

@@ -89,6 +89,14 @@ pub fn ride_plainly(tab: BrowserTab, opening: List<Move> = []) {
   set_moves(tab, moves)
 }
 
+// Rides plainly from the start of an evening to its last result.
+pub fn ride_evening(tab: BrowserTab) {
+  for ride in 1..=3 {
+    ride_plainly(tab)
+    if ride < 3 { tab.click("Next ride") }
+  }
+}
+
 // A figure from each rider's card, in the order you, Mabel, Otto, Vesper.
 pub fn on_cards(tab: BrowserTab, figure: Str) -> Text {
   tab.texts(css(".queue .{figure} b")).join(", ")

@@ -35,12 +35,22 @@ pub view Booth(on.close) {
       if @is_evening and @wanted is some(wanted) {
         tickets = Evening(wanted).tickets()
         <p>"Three rides, on tickets {tickets[0]}, {tickets[1]} and {tickets[2]}."</p>
+        if game.would_be_practice(Evening(wanted)) {
+          <p>
+            <strong>
+              "That evening will be practice: one of its tickets will already have counted."
+            </strong>
+          </p>
+        }
       }
       if is_underway(game.yours.board) {
         <p class="muted">"You'll leave the ride that you're on."</p>
       }
       if game.leaving_is_a_loss {
         <p><strong>"Ticket {game.number} will count as a loss in your record."</strong></p>
+      }
+      if game.leaving_loses_evening {
+        <p><strong>"The evening that you're on will count as a loss in your record."</strong></p>
       }
       <footer>
         <button type="button" on.click={on.close()}>"Cancel"</button>

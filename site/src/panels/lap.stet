@@ -5,7 +5,7 @@ import ../rules/seating { Rider }
 import ../scene/figures { Portrait }
 import ../words { names }
 
-pub view LapSign(board: Board, evening: Evening?) {
+pub view LapSign(board: Board, evening: Evening?, is_practice_evening: Bool) {
   live is_trading = board.phase() == :trading
   live order: List<Rider> = if @is_trading { board.traders() } else { board.seating.riders[..] }
 
@@ -25,6 +25,7 @@ pub view LapSign(board: Board, evening: Evening?) {
   </div>
   if evening is some(current) {
     <p class="lap-sign which-ride">
+      if is_practice_evening { "Practice evening " }
       <strong>"Ride {current.earlier.size + 1} of {rides_per_evening}"</strong>
     </p>
   }

@@ -35,11 +35,18 @@ pub view Podium(board: Board) {
     </ol>
     <div class="row">
       <Onward/>
-      if record.rides > 0 {
-        <p class="record">
-          "You've won {record.wins} of {record.rides.with_noun("ride", "rides")}."
-        </p>
-      }
+      <div>
+        if record.rides > 0 {
+          <p class="record">
+            "You've won {record.wins} of {record.rides.with_noun("ride", "rides")}."
+          </p>
+        }
+        if record.evenings > 0 {
+          <p class="record">
+            "You've won {record.evening_wins} of {record.evenings.with_noun("evening", "evenings")}."
+          </p>
+        }
+      </div>
     </div>
   </section>
 }

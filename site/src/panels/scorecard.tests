@@ -1,7 +1,7 @@
 import test_tabs { BrowserTab, css, wait }
 import ../rules/board { Move }
 import ../rules/samples { plain_ride }
-import ../visits { on_cards, open_evening, open_ride, ride_plainly, set_moves }
+import ../visits { on_cards, open_evening, open_ride, ride_evening, ride_plainly, set_moves }
 
 with test_tabs
 
@@ -17,11 +17,7 @@ fn caught_on_cards(tab: BrowserTab) -> List<Text> {
 
 fn last_result(ticket: Int) -> BrowserTab {
   tab = open_evening(ticket)
-  for ride in 1..=3 {
-    ride_plainly(tab)
-    if ride < 3 { tab.click("Next ride") }
-  }
-
+  ride_evening(tab)
   tab
 }
 

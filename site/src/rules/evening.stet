@@ -38,6 +38,10 @@ pub fn Evening.ticket(self) -> Ticket { @tickets()[@earlier.size] }
 
 pub fn Evening.is_last_ride(self) -> Bool { @earlier.size == rides_per_evening - 1 }
 
+pub fn Evening.rides_finished(self, board: Board) -> Size {
+  @earlier.size + if board.is_over() { 1 } else { 0 }
+}
+
 pub fn Evening.is_over(self, board: Board) -> Bool { @is_last_ride() and board.is_over() }
 
 // What the riders would bring to another ride. It's none until this one is over.

@@ -1,8 +1,10 @@
-// Which rides count in your record.
+// Which rides and evenings count in your record.
 import json { Json }
 import ./board { Board }
+import ./evening { Evening }
 import ./ticket { Ticket }
 
+// An evening's outcome goes by its first ticket.
 pub data Outcome { ticket: Ticket, is_win: Bool }
 pub Outcome is Json
 
@@ -36,4 +38,24 @@ spec fn times_counted(outcomes: [Outcome], ticket: Ticket) -> Int {
 // From your first move until the end, you can't climb on another ride without leaving this one.
 pub fn is_underway(board: Board) -> Bool {
   board.events.any(event => event.rider == :you) and not board.is_over()
+}
+
+// An evening is underway between its rides too.
+pub fn is_evening_underway(evening: Evening, board: Board) -> Bool {
+  has_moved = not evening.earlier.is_empty() or board.events.any(event => event.rider == :you)
+  has_moved and not evening.is_over(board)
+}
+
+// Whether it's too late for an evening to count, since it already has, or so has a ticket that it
+// has yet to finish. `finished` says how many of its rides are over.
+pub fn is_spoiled(evening: Evening, finished: Size, rides: [Outcome], evenings: [Outcome]) -> Bool {
+  require finished <= 3
+  claim result
+    == (finished < 3
+      and (times_counted(evenings, evening.first_ticket) > 0
+        or any ride in finished..3 { times_counted(rides, evening.tickets()[ride]) > 0 }))
+
+  to_come = evening.tickets()[finished..]
+  if to_come.is_empty() { return false }
+  has_counted(evenings, evening.first_ticket) or to_come.any(ticket => has_counted(rides, ticket))
 }

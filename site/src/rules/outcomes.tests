@@ -22,3 +22,11 @@ test "a ride is underway from any first move until its last" {
 
   expect not is_underway(ride.board)
 }
+
+test "an evening is spoiled by its own outcome, or by a ticket that it has yet to finish" {
+  evening = Evening(99_999)
+  lost = [Outcome { ticket: 1, is_win: false }]
+  expect [0, 1, 2, 3].map(done => is_spoiled(evening, done, lost, [])) == [true, true, false, false]
+  expect is_spoiled(Evening(1), 2, [], lost) and not is_spoiled(evening, 0, [], lost)
+  expect not is_spoiled(Evening(2), 0, lost, []) and not is_spoiled(Evening(99_997), 0, lost, [])
+}
