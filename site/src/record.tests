@@ -375,3 +375,70 @@ test "an evening that's left in two tabs is one loss" {
   for tab in tabs { tab.click("Climb on") }
   expect counted(tabs[0]) == [(11, false)] and evenings_counted(tabs[0]) == [(11, false)]
 }
+
+type Outing = move | finish | next_ride | single | evening | reload | change_tab
+
+test "evenings, the record and the booth agree with a plain list" {
+  set_time_limit(120s)
+  var rng = random.new(each(0..6))
+  var tab = open_ride(3), other = open_tab("/")
+  other.set_frame_rate(5)
+
+  // `evening` is its first ticket. These tickets are close enough for evenings to overlap.
+  var ticket = 3, has_moved = false, is_over = false, evening: Int? = none, is_practice = false
+  var tickets = List<Int>(), first_tickets = List<Int>()
+  for _ in 0..20 {
+    is_ending = evening == ticket - 2 and is_over
+    loses_ride = has_moved and not is_over and not tickets.has(ticket)
+    loses_evening =
+      evening is not none and (has_moved or evening != ticket) and not is_ending and not is_practice
+    expect losses_warned_of(tab) == (loses_ride, loses_evening)
+
+    // It mostly presses on, so that some evenings reach their end.
+    onward: Outing = if not is_over {
+      :finish
+    } else if evening is none or is_ending {
+      :evening
+    } else {
+      :next_ride
+    }
+
+    outing = if rng.chance(0.4) { onward } else { Outing.all[rng.below(Outing.all.size)] }
+    match outing {
+      :move | :finish if is_over => continue
+      :move => {
+        tab.press("p")
+        has_moved = true
+      }
+      :finish => {
+        ride_plainly(tab)
+        expect result_in(tab).0 == tickets.has(ticket)
+        (has_moved, is_over) = (true, true)
+        if not tickets.has(ticket) { tickets.push(ticket) }
+        if evening == ticket - 2 {
+          expect calls_evening_practice(tab) == is_practice
+          if not is_practice { first_tickets.push(ticket - 2) }
+        }
+      }
+      :next_ride if evening is none or is_ending or not is_over => continue
+      :next_ride => {
+        tab.click("Next ride")
+        (ticket, has_moved, is_over) = (ticket + 1, false, false)
+      }
+      :single | :evening => {
+        if loses_ride { tickets.push(ticket) }
+        if loses_evening and evening is some(left) { first_tickets.push(left) }
+        (ticket, has_moved, is_over) = (11 + rng.below(12), false, false)
+        is_practice = tickets.any(earlier => ticket <= earlier <= ticket + 2)
+        expect booth_says_practice(tab, ticket) == is_practice
+        evening = if outing == :evening { ticket } else { none }
+        if outing == :evening { begin_evening(tab, ticket) } else { climb_on(tab, ticket) }
+      }
+      :reload => tab.reload()
+      :change_tab => (tab, other) = (other, tab)
+    }
+
+    expect counted(tab).map(outcome => outcome.0) == tickets
+    expect evenings_counted(tab).map(outcome => outcome.0) == first_tickets
+  }
+}
