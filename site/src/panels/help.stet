@@ -2,7 +2,7 @@
 import widgets/dialog
 import widgets/shortcuts
 import ../keys
-import ../rules/board { lap_count, peek_depth, peek_price, swap_price }
+import ../rules/board { lap_count, peek_depth, peek_price, starting_iron, swap_price }
 import ../rules/chute { brass_count, ring_count }
 
 pub view Primer() {
@@ -44,6 +44,24 @@ pub view Help(on.close) {
         </li>
         <li>
           "The percentages come from the count, your peeks and how your rivals behave. They guess in the same way, so a bluff can fool them, or you."
+        </li>
+      </ul>
+      <h3>"An evening"</h3>
+      <ul>
+        <li>
+          "Under New ride, the booth also offers an evening: three rides, on your ticket and the next two."
+        </li>
+        <li>
+          "Points add up, and the most wins the evening. Iron at the end of the third ride breaks a tie, and nobody wins without a prize."
+        </li>
+        <li>
+          "Everyone starts the next ride with {starting_iron} iron, plus half of what they ended with, rounded down."
+        </li>
+        <li>
+          "Swap for a ring that you've seen is iron, with no brass seen just behind it, and you're caught bluffing when the ride ends. All through the next ride, the others take your swaps for hunches. The same goes for your rivals."
+        </li>
+        <li>
+          "Evenings have their own line in your record. Leaving one after your first move is a loss, even between rides. If one of its tickets had already counted, it's only practice."
         </li>
       </ul>
       <h3>"Keys"</h3>
