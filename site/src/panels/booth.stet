@@ -30,7 +30,7 @@ pub view Booth(on.close) {
       </div>
       <label>
         "Your next ticket, from 1 to 99999"
-        <input inputmode="numeric" value={edit @wanted}/>
+        <input autofocus inputmode="numeric" value={edit @wanted}/>
       </label>
       if @is_evening and @wanted is some(wanted) {
         tickets = Evening(wanted).tickets()

@@ -27,3 +27,9 @@ test "a bad number is refused, and Cancel keeps your ride" {
   tab.click("Cancel")
   expect journal(tab) == ["You peeked at rings 1–6."]
 }
+
+test "the booth opens with the focus on the ticket's number" {
+  tab = open_ride(3)
+  tab.click("New ride")
+  expect tab.is_focused(css("dialog input"))
+}
