@@ -1,7 +1,7 @@
 // What a rider makes of the chute. It's worked out from their View alone, which has the public
 // takes and swaps and their own peeks.
 import ../rules/board { Board, Event }
-import ../rules/chute { count_brass }
+import ../rules/chute { count_brass, ring_count }
 import ../rules/ride { Ride, View, unseen_brass_adds_up }
 import ../rules/seating { Rider }
 import ./odds { brass_chances }
@@ -84,7 +84,7 @@ fn tells(event: Event, caught: [Rider]) -> List<Tell> {
 
 // Being caught makes a rider's swap read as if they had never peeked, and changes nothing else.
 pub proof fn only_a_caught_riders_swap_is_doubted(event: Event, caught: [Rider]) {
-  require event.front >= 0
+  require 0 <= event.front <= ring_count
 
   spec is_doubted = event.deed is :swapped(_, _, _) and caught.has(event.rider)
   spec as_read = if is_doubted { Event { ..event, seen_to: 0 } } else { event }

@@ -40,6 +40,8 @@ pub spec fn is_bluff(event: Event, rings: [Metal]) -> Bool {
 
 // `rings` is the opened chute.
 pub fn bluffers(events: [Event], rings: [Metal]) -> List<Rider> {
+  require events.all(event => 0 <= event.front <= rings.size and event.seen_to <= rings.size)
+  claim never panics
   claim every rider: Rider {
     result.has(rider) == events.any(event => event.rider == rider and is_bluff(event, rings))
   }

@@ -38,9 +38,13 @@ pub spec fn rings_in(event: Event) -> [Metal] {
 pub type Iron = Int where it >= 0
 pub type Reach = Int where 0 <= it <= ring_count
 
+// Only half of the iron is carried over, so no run of rides could pile up more than this.
+pub const most_iron_brought = 2 * 4 * starting_iron + ring_count
+
 // All that riders bring to a ride: their iron, indexed by rider, and who was caught bluffing in the
 // ride before. The defaults are a single ride's.
 pub data Start { iron: [Iron; 4] = [starting_iron; 4], caught: List<Rider> = [] }
+  where iron.sum() <= most_iron_brought
 
 // `iron` and `seen_to` are indexed by rider. `winners` says who took each brass ring.
 pub type Board {
@@ -59,6 +63,9 @@ pub type Board {
   claim @iron.sum() + @iron_spent_on_peeks == @start.iron.sum() + @dispensed.size - @winners.size
   // The events tell of every ring that has left, in order, and of every peek and every turn.
   claim @dispensed == @events.flat_map(rings_in)
+  claim every event in @events {
+    0 <= event.front <= @dispensed.size and event.seen_to <= ring_count
+  }
   claim @iron_spent_on_peeks == peek_price * @events.count(event => event.deed is :peeked)
   claim @turn == @events.count(event => event.deed is not :peeked)
 

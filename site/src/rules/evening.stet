@@ -1,7 +1,7 @@
 // An evening is three rides on tickets in a row. It holds what the finished rides have passed on,
 // and its methods take the board of the ride in play.
 import ./bluffs { bluffers, is_bluff }
-import ./board { Board, Move, Start, starting_iron }
+import ./board { Board, Move, Start, most_iron_brought, starting_iron }
 import ./prizes { Score, score_of }
 import ./ride { Ride }
 import ./seating { Rider }
@@ -46,6 +46,7 @@ pub fn Evening.is_over(self, board: Board) -> Bool { @is_last_ride() and board.i
 
 // What the riders would bring to another ride. It's none until this one is over.
 pub fn start_after(ride: Ride) -> Start? {
+  claim never panics
   claim (result is not none) == ride.board.is_over()
   claim if result is some(start) {
     ride.opened_chute() is some(rings) and every rider: Rider {
@@ -61,6 +62,7 @@ pub fn start_after(ride: Ride) -> Start? {
     iron[Int(rider)] = starting_iron + ride.board.iron_of(rider) / 2
   }
 
+  prove iron.sum() <= most_iron_brought
   Start { iron, caught: bluffers(ride.board.events, rings) }
 }
 
@@ -91,6 +93,12 @@ pub fn Evening.next(self, moves: [Move]) -> Evening? {
 
 // `rides` has the moves of each earlier ride. Returns none if they aren't an evening's.
 pub fn replay_evening(first_ticket: Ticket, rides: [List<Move>]) -> Evening? {
+  // The moves come from storage, so they could be anything.
+  claim never panics
+  claim if result is some(reached) {
+    reached.first_ticket == first_ticket and reached.earlier.map(past => past.moves) == rides
+  }
+
   var evening = Evening(first_ticket)
   for moves in rides { evening = try evening.next(moves) }
   evening
@@ -129,6 +137,11 @@ pub fn Evening.champions(self, board: Board) -> List<Rider> {
           lead = @total(board, rider) - @total(board, other)
           lead > 0 or (lead == 0 and board.iron_of(rider) >= board.iron_of(other))
         })
+  }
+
+  // If anyone has won a prize, the evening doesn't end without a winner.
+  claim if @is_over(board) and Rider.all.any(rider => @total(board, rider) > 0) {
+    not result.is_empty()
   }
 
   if not @is_over(board) { return [] }
