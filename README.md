@@ -71,7 +71,7 @@ The booth offers a single ride, which is what a newcomer starts on, or an evenin
 - **Evenings have a line of their own,** on every result once one has counted. A shared win is a win.
   Each ride of an evening still counts, or is practice, by its own ticket.
 - **An evening is practice if any of its tickets had counted when it began,** even by the ride that
-  you left to begin it. The booth says so beforehand, and so do the lap's sign and the last result.
+  you left to begin it. The booth says so beforehand, and so do a sign on the stage and the last result.
   It also turns into practice if a ticket counts some other way before the evening has finished it,
   as when an old save is put back. A practice evening never changes the evenings' line.
 - **An evening that you leave is a lost evening,** unless it's practice. You leave it by climbing on
@@ -86,10 +86,10 @@ The booth offers a single ride, which is what a newcomer starts on, or an evenin
 ## The rules it keeps
 
 **Proved,** for every chute and every sequence of moves. Making a move that's been chosen, and
-replaying a saved ride, never panic. The claims about guesses, choices and scores cover the calls
+replaying a saved ride or evening, never panic. The claims about guesses, choices and scores cover the calls
 that don't.
 
-The ride:
+The ride, whether single or in an evening:
 
 - Rings leave in their shuffled order, and go to the rider who took them.
 - A fumble removes no ring, and changes nobody's iron or prizes.
@@ -115,7 +115,7 @@ What riders know:
 - A rival makes the same move however the rings that they haven't peeked at are arranged, even the
   ones that you've seen. The proof ends at `play_for_rival`, which chooses the move and makes it, and
   package.stet bars the page from calling `choose` or `play` itself. It also bars every panel but
-  the review from turning a ticket into a ride. That game.stet uses the right ride and ticket, and
+  the review from turning a ticket into a ride, or moving an evening on by itself. That game.stet uses the right ride and ticket, and
   gives the panels only your view, is only tested.
 - A guess of 0% or 100% is always true. That no other guess is written as one of those is only
   tested. A bar in the review is rounded, so a near certainty can fill it.
@@ -127,11 +127,30 @@ What riders know:
   it says that a rider had or hadn't seen a ring, that agrees with the event and the chute. Drawing
   all this is only tested.
 
+An evening:
+
+- It has three tickets in a row, and moves on just when a ride is over and isn't the third.
+- The first ride starts as a single one does. A later one starts with the iron given above and with
+  the last ride's bluffers caught, and neither is known until that ride is over. It has its ticket's
+  own chute and horses, and nobody starts it with a prize or having seen a ring.
+- Just those who bluffed are caught, and just their bluffs get the review's "Yet the peek had
+  shown". Being caught stays the same throughout a ride.
+- A caught rider's swap gives the hint of a swap made without a peek, which is too slight for a
+  mark, and every other deed gives its usual hint. That the guesses and the marks use the right
+  ride's bluffers is only tested.
+- Totals, ties and winners are as told above. Nobody wins before the end or without points, and
+  somebody does if anyone has points.
+- Starting the page's rides from what the evening carried, and drawing its table, are only tested.
+
 Your record:
 
 - Adding a result never changes an earlier one. It's added if its ticket hasn't counted, and
-  otherwise not, so no ticket comes to count twice. When a ride counts as finished or left, whether
-  it was won, and keeping the record on the device are only tested.
+  otherwise not, so no ticket comes to count twice. The same holds of an evening, which goes by its
+  first ticket. When a ride or an evening counts as finished or left, whether it was won, and keeping
+  the record on the device are only tested.
+- An unfinished evening is found unfit to count just when it has counted already, or a ticket that it
+  has yet to finish has. That the page asks this in time, and then keeps it as practice, is only
+  tested.
 
 Luck:
 
@@ -147,25 +166,26 @@ Luck:
   the brass among seven rings. The weight of a swap or a fumble was tuned by simulated play, so they
   are estimates.
 - How well the rivals play, their tempers, and that choosing a move doesn't panic.
-- What the page shows, its keys, saving, reloading and two tabs at once.
-- The booth's warning, and which rides are called practice. These and the record are compared with a
-  plain list, over random errands in two tabs.
+- What the page shows, its keys, saving, reloading, two tabs at once, and that "Next ride" moves on
+  once.
+- The booth's warnings, and which rides and evenings are called practice. These and the record are
+  compared with a plain list, over random errands in two tabs.
 - That the keyboard reaches every tooltip, and that it and its ring, prize or guess are in sight, in
   windows from 320 to 1280 pixels wide.
 - That a double click makes one move.
 
-**Checked as it runs:** a ticket's number is in range, and a saved ride keeps the rules. One that
-doesn't starts again. One that can't be read at all is left alone until you move, and you get a new
-ticket.
+**Checked as it runs:** a ticket's number is in range, and a saved ride or evening keeps the rules.
+One that doesn't starts again. One that can't be read at all is left alone until you move, and you
+get a single ride on a new ticket.
 
 The sound is tested only for not breaking the page. Nobody has listened to it.
 
 ## The code
 
 In site/src, `rules/` is the game, and `minds/` is how riders guess and rivals choose. Neither has
-vars or views. `game.stet` holds the ride in play, `record.stet` keeps your record, `scene/` draws
-the carousel, and `panels/` is the rest of the page.
+vars or views. `game.stet` holds the ride and the evening in play, `record.stet` keeps your record,
+`scene/` draws the carousel, and `panels/` is the rest of the page.
 
-It uses Stet's look, icons, dialogs, tooltips, shortcuts and list keys. It leaves out
-extra/data_table, since the four riders are cards that slide past each other, with nothing to sort
-or search. It leaves out toasts, since news is told on the carousel and kept in the journal.
+It uses Stet's look, icons, dialogs, tooltips, shortcuts and list keys, and extra/data_table for an
+evening's points. The four riders aren't a table, since they're cards that slide past each other. It
+leaves out toasts, since news is told on the carousel and kept in the journal.
