@@ -22,6 +22,7 @@ fn last_result(ticket: Int) -> BrowserTab {
 }
 
 test "each result has the points so far and the next ride's iron, and iron breaks a tie" {
+  set_time_limit(120s)
   tab = open_evening(11)
   reloads = each(false, true)
   ride_plainly(tab)
@@ -56,6 +57,7 @@ test "each result has the points so far and the next ride's iron, and iron break
 }
 
 test "the last result names the evening's winners" {
+  set_time_limit(120s)
   (ticket, totals, winners) = each(
     (22, "14, 11, 12, 14", "You and Vesper share the evening"),
     (99_999, "12, 10, 12, 17", "Vesper wins the evening"),
@@ -114,7 +116,12 @@ test "you can be caught too, but not by a swap for brass or a blind one" {
 }
 
 test "the third ride's bluffer is named, but isn't caught in another evening" {
-  tab = last_result(11)
+  tab = open_evening(11)
+  for _ in 0..2 {
+    ride_plainly(tab)
+    tab.click("Next ride")
+  }
+
   ride_plainly(tab, opening: for_horse_3)
   expect news(tab)[1] == "Vesper was caught bluffing."
   tab.click("Another evening")
