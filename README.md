@@ -28,7 +28,7 @@ The buttons call a ring iron or brass if you're certain of it, and give a percen
 A button never tells you more about a ring than you could know.
 
 The ride or evening is saved as you go. A ticket's number, under "New ride", decides the chute and
-the fumbles, so a friend can try the same one.
+the fumbles, so a friend can try the same one, by its number or by a link.
 
 To read a tooltip without a mouse, Tab to the chute, the prizes or a rider's guesses, and use the
 left and right arrows. In a narrow window, the chute moves along to show the ring that you're on.
@@ -60,6 +60,27 @@ The booth offers a single ride, which is what a newcomer starts on, or an evenin
 - **They're caught for the next ride,** and no longer, unless they bluff again. Everyone else reads
   their swaps as hunches, made without a peek, and their passes as usual. Their cards say "Caught
   bluffing" for as long as that ride is shown, which includes its result and its review.
+- **The last result gives the stage to the evening.** The headline names its winner, and the steps
+  show the totals in the evening's order, where riders who are level on total and iron stand equally
+  high. A smaller line names the third ride's winner, and that ride's prizes are on the cards alone.
+
+### Links
+
+- **"Copy link", in the booth, is for what you're on,** whatever is typed there. It copies the page's
+  own address with `?ticket=11` for a single ride, or `?evening=11` for an evening, by its first
+  ticket. If the browser refuses, the booth shows the link to copy by hand.
+- **A link carries only that number, and whether it's for an evening.** Everyone who starts from it
+  gets the same chute, horses and fumbles as from that number at the booth.
+- **Opening one puts you on that ride or evening,** ready for its first move. From there it plays
+  and counts like one from the booth.
+- **Opening one never costs you a ride or an evening that's underway,** even a practice one, or the
+  one that it names. The booth opens instead, with the link filled in and its usual warnings. "Climb
+  on" leaves as it always does, and Cancel keeps your place.
+- **A link is used once.** It's then taken out of the address, so a reload carries on from where you are.
+- **A link starts nothing** if its number isn't a whole number from 1 to 99999, in digits alone, or
+  if it names both a ticket and an evening. The page opens as usual, and says "That link has no
+  ticket we can use." Anything else in the address is ignored, including a second `ticket` or a
+  second `evening`.
 
 ### Your record
 
