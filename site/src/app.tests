@@ -1,5 +1,5 @@
 import test_tabs { BoundingBox, css, role, wait }
-import ./visits { journal, open_ride, plain_moves, wait_for_your_turn }
+import ./visits { is_inside, journal, open_ride, plain_moves, wait_for_your_turn }
 
 with test_tabs
 
@@ -59,14 +59,6 @@ test "Tab and the right arrow reach everything that has a tooltip" {
   }
 
   expect reached == tab.count(css("[data-tip]")) and reached > 0
-}
-
-// Layout rounds to parts of a pixel.
-fn is_inside(inner: BoundingBox, outer: BoundingBox) -> Bool {
-  inner.x > outer.x - 1.0
-    and inner.y > outer.y - 1.0
-    and inner.x + inner.width < outer.x + outer.width + 1.0
-    and inner.y + inner.height < outer.y + outer.height + 1.0
 }
 
 test "in any window, whatever the keyboard reaches is in sight, with its tooltip" {

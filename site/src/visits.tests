@@ -5,7 +5,7 @@
 //   5       1, 2, 8, 10, 19    you, Vesper, Otto, Mabel
 //   11      3, 14, 20, 21, 29  you, Mabel, Otto, Vesper
 import json
-import test_tabs { BrowserTab, becomes_true, css, open_blank_tab }
+import test_tabs { BoundingBox, BrowserTab, becomes_true, css, open_blank_tab }
 import ./rules/board { Move }
 import ./rules/samples { plain_ride }
 import ./rules/ticket { Ticket }
@@ -114,4 +114,12 @@ pub fn plain_moves(passes: Int, move: Move) -> List<Move> {
   }
 
   moves
+}
+
+// Layout rounds to parts of a pixel.
+pub fn is_inside(inner: BoundingBox, outer: BoundingBox) -> Bool {
+  inner.x > outer.x - 1.0
+    and inner.y > outer.y - 1.0
+    and inner.x + inner.width < outer.x + outer.width + 1.0
+    and inner.y + inner.height < outer.y + outer.height + 1.0
 }

@@ -17,6 +17,11 @@ pub fn verdict(winners: [Rider], contest: Contest) -> Text {
   }
 }
 
+// This goes under the evening's verdict, so it always says that it's about the ride.
+pub fn last_ride_verdict(winners: [Rider]) -> Text {
+  if winners.size == 1 { verdict(winners, :ride) } else { "{verdict(winners, :ride)} in this ride" }
+}
+
 pub fn catches(caught: [Rider]) -> Text {
   match caught {
     [] => "Nobody bluffed in this ride."
@@ -59,4 +64,6 @@ pub fn narrate(event: Event) -> Text {
 expect percent(0.001) == "1%" and percent(0.999) == "99%" and percent(1.0 / 6.0) == "17%"
 expect percent(0.0) == "0%" and percent(1.0) == "100%"
 expect verdict([:you, :otto], :ride) == "You and Otto share the win"
+expect last_ride_verdict([:you, :otto]) == "You and Otto share the win in this ride"
+expect last_ride_verdict([]) == "Nobody won a thing in this ride"
 expect catches([:you, :vesper]) == "You and Vesper were caught bluffing."

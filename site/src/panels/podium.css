@@ -14,11 +14,13 @@
 }
 
 h2 { color: var(--brass); font: 700 2em var(--font-heading); text-align: center; outline: none }
+/* Any two riders who share an evening fit on one line, even on a small phone. */
+h2:has(+ .last-ride) { font-size: min(2em, 4.5cqw) }
 ol { display: flex; align-items: end; gap: 0.4em; margin: 0; padding: 0; list-style: none }
 li { display: flex; flex-direction: column; align-items: center; gap: 0.3em; width: 7.4em; margin: 0 }
 .toys { display: flex; max-width: 100% }
 button { font-size: min(0.95rem, 4.1cqw) }
-.practice { font-size: max(1em, 0.75rem); line-height: 1; text-align: center }
+.last-ride, .practice { font-size: max(1em, 0.75rem); line-height: 1; text-align: center }
 .record { color: var(--faded); font-size: min(0.85rem, 3.7cqw); line-height: 1.25 }
 
 .step {

@@ -1,6 +1,9 @@
-import test_tabs { css }
+import test_tabs { BrowserTab, css, wait }
 import ../rules/board { Move }
-import ../visits { journal, open_ride, plain_moves, play_to_the_end }
+import ../visits {
+  is_inside, journal, set_moves, open_evening, open_ride, plain_moves, play_to_the_end,
+  ride_evening, ride_plainly,
+}
 
 with test_tabs
 
@@ -54,4 +57,85 @@ test "a shared win counts as a win, beside the other tickets in your record" {
   play_to_the_end(tab)
   expect tab.is_visible("You and Mabel share the win")
     and tab.is_visible("You've won 2 of 3 rides.")
+}
+
+// Each step's words and its height, from the left.
+fn steps(tab: BrowserTab) -> List<(Text, Int)> {
+  tab.texts(css(".step strong")).map(name => {
+    step = css(".step", showing: name)
+    style = tab.attribute(step, "style") else panic("a step has a height")
+    (
+      tab.texts(step)[0],
+      style.bytes.filter(byte => byte.is_digit()).parse_digits(10) else panic("it's in ems"),
+    )
+  })
+}
+
+test "the last result gives the stage to the evening, and the earlier ones don't" {
+  set_time_limit(120s)
+  tab = open_evening(11)
+  for (headline, points) in [
+    ("You win the ride!", "9 points"), ("Otto wins the ride", "13 points"),
+  ] {
+    ride_plainly(tab)
+    expect tab.texts(css(".podium h2")) == [headline] and tab.texts(css(".step span"))[0] == points
+    expect tab.count(css(".podium .toy")) == 5 and tab.count(css(".last-ride")) == 0
+    tab.click("Next ride")
+  }
+
+  ride_plainly(tab)
+  for _ in 0..2 {
+    expect tab.texts(css(".podium h2")) == ["Otto wins the evening"]
+    expect tab.texts(css(".last-ride")) == ["Mabel wins the ride"]
+    expect steps(tab) == [
+      ("Otto 15 points 16 iron", 8),
+      ("Mabel 15 points 15 iron", 7),
+      ("You 11 points 17 iron", 6),
+      ("Vesper 10 points 14 iron", 5),
+    ]
+    expect tab.count(css(".podium .toy")) == 0
+    tab.reload()
+  }
+}
+
+test "riders who share the evening stand equally high" {
+  set_time_limit(120s)
+  tab = open_evening(22)
+  ride_evening(tab)
+  expect tab.texts(css(".podium h2")) == ["You and Vesper share the evening"]
+  expect tab.texts(css(".last-ride")) == ["Vesper wins the ride"]
+  expect steps(tab) == [
+    ("You 14 points 16 iron", 8),
+    ("Vesper 14 points 16 iron", 8),
+    ("Otto 12 points 15 iron", 6),
+    ("Mabel 11 points 16 iron", 5),
+  ]
+}
+
+test "the fullest last result fits the stage" {
+  set_time_limit(120s)
+
+  // Nobody reaches in the third ride, which is practice, and the record has both of its lines.
+  tab = open_evening(22)
+  for _ in 0..2 {
+    ride_plainly(tab)
+    tab.click("Next ride")
+  }
+
+  tab.store(:local, "brass-ring-evenings", `[{"ticket":900,"is_win":true}]`)
+  tab.store(:local, "brass-ring-record", `[{"ticket":24,"is_win":false}]`)
+  set_moves(tab, plain_moves(47, :let_go))
+  play_to_the_end(tab)
+  set_moves(tab, plain_moves(48, :let_go))
+  expect tab.texts(css(".podium > p")) == [
+    "Nobody won a thing in this ride",
+    "The music stopped with 5 brass still in the chute.",
+    "This ride was practice: its ticket had already counted.",
+  ]
+  for (width, height) in [(320, 600), (390, 800), (700, 400), (1280, 800)] {
+    tab.resize(width, height)
+    wait(1s)
+    stage = tab.bounding_box(css(".stage"))
+    expect tab.bounding_boxes(css(".podium > *")).all(box => is_inside(box, stage))
+  }
 }

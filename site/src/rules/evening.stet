@@ -151,6 +151,31 @@ pub fn Evening.champions(self, board: Board) -> List<Rider> {
   })
 }
 
-fn Evening.score(self, board: Board, rider: Rider) -> Score {
+// Counts from 1. Riders who are level on both their total and their iron share a place.
+pub fn Evening.place_of(self, board: Board, rider: Rider) -> Int {
+  claim result == 1 + Rider.all.count(other => @is_ahead(board, other, rider))
+
+  score = @score(board, rider)
+  1 + Rider.all.count(other => @score(board, other).beats(score))
+}
+
+spec fn Evening.is_ahead(self, board: Board, rider: Rider, other: Rider) -> Bool {
+  lead = @total(board, rider) - @total(board, other)
+  lead > 0 or (lead == 0 and board.iron_of(rider) > board.iron_of(other))
+}
+
+// The steps can't contradict the headline: a winner stands above everyone who didn't win, and as
+// high as anyone who did.
+pub proof fn winners_stand_highest(evening: Evening, board: Board, winner: Rider, other: Rider) {
+  spec winners = evening.champions(board)
+  claim if winners.has(winner) {
+    evening.place_of(board, winner) == 1
+      and (evening.place_of(board, other) == 1) == winners.has(other)
+  }
+}
+
+pub fn Evening.score(self, board: Board, rider: Rider) -> Score {
+  claim result.points == @total(board, rider) and result.iron == board.iron_of(rider)
+
   Score { points: @total(board, rider), iron: board.iron_of(rider) }
 }

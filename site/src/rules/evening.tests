@@ -28,13 +28,14 @@ test "half of your iron comes along, and the points add up" {
 }
 
 test "the most points win, then the most iron, and riders who are still level share the win" {
-  (ticket, totals, winners) = each(
-    (99_999, [12, 10, 12, 17], [Rider.vesper][..]),
-    (11, [11, 15, 15, 10], [Rider.otto][..]),
-    (22, [14, 11, 12, 14], [Rider.you, Rider.vesper][..]),
+  (ticket, totals, places, winners) = each(
+    (99_999, [12, 10, 12, 17], [2, 4, 2, 1], [Rider.vesper][..]),
+    (11, [11, 15, 15, 10], [3, 2, 1, 4], [Rider.otto][..]),
+    (22, [14, 11, 12, 14], [1, 4, 3, 1], [Rider.you, Rider.vesper][..]),
   )
   (evening, board) = ride_out(ticket)
   expect Rider.all.map(rider => evening.total(board, rider)) == totals
+  expect Rider.all.map(rider => evening.place_of(board, rider)) == places
   expect evening.champions(board) == winners
 }
 
