@@ -1,5 +1,6 @@
 import site
 import widgets/shortcuts
+import widgets/toasts
 import widgets/tooltips
 import ./game
 import ./keys
@@ -70,6 +71,7 @@ view Page() {
         <Journal events={@board.events}/>
       </div>
     </main>
+    <toasts.ToastList/>
     <tooltips.Tooltips/>
   </div>
 }

@@ -1,16 +1,11 @@
-import test_tabs { BrowserTab, css, open_tab, role, wait }
+import test_tabs { css, open_tab, role, wait }
 import ./rules/board { Move }
 import ./visits {
   choose_evening, climb_on, held_ticket, journal, on_cards, open_evening, open_ride,
-  play_to_the_end, ride_plainly, saved_ride, set_moves, take_turn,
+  play_to_the_end, ride_plainly, saved_ride, set_moves, take_turn, whereabouts,
 }
 
 with test_tabs
-
-// Which ride the sign says this is, and the ticket that the booth says you hold.
-fn whereabouts(tab: BrowserTab) -> Text {
-  "{tab.texts(css(".which-ride strong")).join("")}. {held_ticket(tab).cut('.').0}."
-}
 
 test "a newcomer starts on a single ride, and so does anyone who doesn't ask for an evening" {
   tab = open_tab("/")

@@ -1,11 +1,13 @@
 // The ride that's being played, and its evening if it has one. They're saved after every move.
 import json { Json }
 import storage
+import ./address
 import ./minds/rivals { beliefs }
 import ./minds/turns { play_for_rival, play_for_you }
 import ./record
 import ./rules/board { Move, Start }
 import ./rules/evening { Evening, replay_evening, start_after }
+import ./rules/links { Link }
 import ./rules/outcomes { is_evening_underway, is_underway }
 import ./rules/prizes { champions }
 import ./rules/ticket { Ticket, fresh_ride, replay }
@@ -38,6 +40,9 @@ var was_practice_evening = false
 var ride = fresh_ride(1)
 var is_playing_out = false
 
+// A link that's waiting at the booth, since it came while a ride or an evening was underway.
+pub var waiting_link: Link? = none
+
 // The page is drawn from your view, so it can't show more than you know.
 pub live yours = @ride.view_for(:you)
 pub live your_guesses = beliefs(@yours)
@@ -68,8 +73,26 @@ pub fn would_be_practice(next: Evening) -> Bool {
   record.spoils(next, 0) or (@leaving_is_a_loss and next.tickets().has(@number))
 }
 
-// The rivals give you a moment to get your bearings.
-task open { resume(@saved.value, 1s) }
+task open {
+  // The rivals give you a moment to get your bearings.
+  resume(@saved.value, 1s)
+  if address.take_link() is some(link) { open_link(link) }
+}
+
+// Only the booth lets you leave what's underway, since it warns of what that costs.
+fn open_link(link: Link) {
+  if is_underway(@ride.board)
+      or (@evening is some(current) and is_evening_underway(current, @ride.board)) {
+    @waiting_link = link
+  } else if @saved.is_unreadable {
+    // That save is left alone until you move.
+    resume(beginning(link.ticket, link.is_evening), 0s)
+  } else {
+    start(link.ticket, is_evening: link.is_evening)
+  }
+}
+
+pub fn forget_link() { @waiting_link = none }
 
 pub fn make_move(move: Move) {
   if @is_your_turn and @ride.board.allows(move) { play_on(move, 0s) }

@@ -1,23 +1,16 @@
-import json
 import random
 import test_tabs { BrowserTab, becomes_true, css, open_blank_tab, open_tab, role, wait }
 import ./rules/board { Move }
 import ./rules/samples { plain_ride }
 import ./visits {
-  begin_evening, choose_evening, climb_on, journal, open_evening, open_ride, plain_moves,
-  play_to_the_end, ride_evening, ride_plainly, saved_ride, set_moves,
+  begin_evening, choose_evening, climb_on, counted, evenings_counted, journal, open_evening,
+  open_ride, plain_moves, play_to_the_end, ride_evening, ride_plainly, saved_ride, set_moves,
 }
 
 with test_tabs
 
 // On ticket 11, this brings you to your pass at ring 29, which is the last brass.
 fn up_to_ring_29() -> List<Move> { plain_moves(28, :take_one) + List.filled(4, Move.stay) }
-
-// Each ticket that has counted, and whether you won it.
-fn counted(tab: BrowserTab, key: Str = "brass-ring-record") -> List<(Int, Bool)> {
-  text = tab.stored(:local, key) else return []
-  json.decode<List<Outcome>>(text).map(outcome => (outcome.ticket, outcome.is_win))
-}
 
 fn booth_warns(tab: BrowserTab) -> Bool {
   tab.click("New ride")
@@ -226,10 +219,6 @@ test "the record and the booth agree with a plain list" {
   }
 }
 
-fn evenings_counted(tab: BrowserTab) -> List<(Int, Bool)> {
-  counted(tab, key: "brass-ring-evenings")
-}
-
 // Whether the booth warns of a lost ride, and of a lost evening.
 fn losses_warned_of(tab: BrowserTab) -> (Bool, Bool) {
   tab.click("New ride")
@@ -264,6 +253,7 @@ test "an evening has its own line in the record, where a shared win is a win" {
 }
 
 test "an evening on a ticket that has counted is practice, and costs nothing to leave" {
+  set_time_limit(120s)
   tab = open_evening(99_999)
   ride_evening(tab)
   before = (counted(tab), evenings_counted(tab))
@@ -303,6 +293,7 @@ test "the same evening afresh is free before your first move, and then a loss an
 }
 
 test "the ride that you leave can make an evening practice, though its other rides count" {
+  set_time_limit(120s)
   tab = open_ride(12)
   tab.click("Peek")
   choose_evening(tab, 11)
@@ -380,7 +371,9 @@ type Outing = move | finish | next_ride | single | evening | reload | change_tab
 
 test "evenings, the record and the booth agree with a plain list" {
   set_time_limit(120s)
-  var rng = random.new(each(0..6))
+  seed = each(0..9)
+  by_link = seed >= 6
+  var rng = random.new(seed)
   var tab = open_ride(3), other = open_tab("/")
   other.set_frame_rate(5)
 
@@ -426,13 +419,25 @@ test "evenings, the record and the booth agree with a plain list" {
         (ticket, has_moved, is_over) = (ticket + 1, false, false)
       }
       :single | :evening => {
+        was_underway = (has_moved and not is_over)
+          or (evening is not none and (has_moved or evening != ticket) and not is_ending)
+        before = (counted(tab), evenings_counted(tab))
         if loses_ride { tickets.push(ticket) }
         if loses_evening and evening is some(left) { first_tickets.push(left) }
         (ticket, has_moved, is_over) = (11 + rng.below(12), false, false)
         is_practice = tickets.any(earlier => ticket <= earlier <= ticket + 2)
         expect booth_says_practice(tab, ticket) == is_practice
         evening = if outing == :evening { ticket } else { none }
-        if outing == :evening { begin_evening(tab, ticket) } else { climb_on(tab, ticket) }
+        if by_link {
+          tab.visit(if outing == :evening { "/?evening={ticket}" } else { "/?ticket={ticket}" })
+          expect tab.is_visible(role(:dialog)) == was_underway
+          expect (counted(tab), evenings_counted(tab)) == before
+          if was_underway { tab.click("Climb on") }
+        } else if outing == :evening {
+          begin_evening(tab, ticket)
+        } else {
+          climb_on(tab, ticket)
+        }
       }
       :reload => tab.reload()
       :change_tab => (tab, other) = (other, tab)

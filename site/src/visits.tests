@@ -7,6 +7,7 @@
 import json
 import test_tabs { BoundingBox, BrowserTab, becomes_true, css, open_blank_tab }
 import ./rules/board { Move }
+import ./rules/outcomes { Outcome }
 import ./rules/samples { plain_ride }
 import ./rules/ticket { Ticket }
 
@@ -122,4 +123,20 @@ pub fn is_inside(inner: BoundingBox, outer: BoundingBox) -> Bool {
     and inner.y > outer.y - 1.0
     and inner.x + inner.width < outer.x + outer.width + 1.0
     and inner.y + inner.height < outer.y + outer.height + 1.0
+}
+
+// Which ride the sign says this is, and the ticket that the booth says you hold.
+pub fn whereabouts(tab: BrowserTab) -> Text {
+  sign = tab.texts(css(".which-ride strong"))
+  "{sign.first() else "Single ride"}. {held_ticket(tab).cut('.').0}."
+}
+
+// Each ticket that has counted, and whether you won it.
+pub fn counted(tab: BrowserTab, key: Str = "brass-ring-record") -> List<(Int, Bool)> {
+  text = tab.stored(:local, key) else return []
+  json.decode<List<Outcome>>(text).map(outcome => (outcome.ticket, outcome.is_win))
+}
+
+pub fn evenings_counted(tab: BrowserTab) -> List<(Int, Bool)> {
+  counted(tab, key: "brass-ring-evenings")
 }

@@ -6,8 +6,8 @@ import ../rules/outcomes { is_underway }
 import ../rules/ticket { Ticket }
 
 pub view Booth(on.close) {
-  var wanted: Ticket? = game.random_ticket()
-  var is_evening = false
+  var wanted: Ticket? = game.waiting_link?.ticket else game.random_ticket()
+  var is_evening = game.waiting_link?.is_evening else false
 
   fn climb_on() {
     game.start(@wanted else return, is_evening: @is_evening)
@@ -20,6 +20,14 @@ pub view Booth(on.close) {
       <p>
         "You hold ticket {game.number}. A friend with the same number gets the same chute and the same horse."
       </p>
+      if game.waiting_link is some(link) {
+        <p>
+          <strong>
+            "Your link is for {if link.is_evening { "an evening from" } else { "a ride on" }} ticket {link.ticket}."
+          </strong>
+          " Climb on to start it, or Cancel to carry on where you were."
+        </p>
+      }
       <div class="segmented" role="group" aria-label="What to climb on">
         <button type="button" aria-pressed={not @is_evening} on.click={@is_evening = false}>
           "Single ride"

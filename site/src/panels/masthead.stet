@@ -1,5 +1,6 @@
 // The title, and the buttons that aren't moves.
 import icons { Icon }
+import ../game
 import ../options
 import ./booth { Booth }
 import ./help { Help }
@@ -7,6 +8,11 @@ import ./help { Help }
 pub view Masthead() {
   var is_at_booth = false
   var shows_help = false
+
+  fn leave_booth() {
+    @is_at_booth = false
+    game.forget_link()
+  }
 
   <header class="masthead">
     <h1>"The Brass Ring Queue"</h1>
@@ -35,5 +41,5 @@ pub view Masthead() {
     </button>
   </header>
   if @shows_help { <Help on.close={@shows_help = false}/> }
-  if @is_at_booth { <Booth on.close={@is_at_booth = false}/> }
+  if @is_at_booth or game.waiting_link is not none { <Booth on.close={leave_booth()}/> }
 }
