@@ -41,6 +41,9 @@ h1, h2, h3, p { margin: 0 }
 
 .toy { display: block; min-width: 0; width: var(--toy); height: var(--toy) }
 
+/* A toast goes over the stage, where it can't cover a move's button. */
+.toasts { --toasts-inset: 4rem 1rem auto auto }
+
 /* The stage takes whatever height the chute and the buttons leave. */
 .stage {
   position: relative;

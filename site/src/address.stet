@@ -18,5 +18,7 @@ pub fn take_link() -> Link? {
   link
 }
 
+pub fn of_link(link: Link) -> Text { own_address() + link.query() }
+
 // It has no query and no fragment.
 fn own_address() -> Text { "{window.location.origin}{window.location.pathname}" }

@@ -1,5 +1,6 @@
 // The ticket booth, where you start another ride or an evening.
 import widgets/dialog
+import ../address
 import ../game
 import ../rules/evening { Evening }
 import ../rules/outcomes { is_underway }
@@ -17,9 +18,7 @@ pub view Booth(on.close) {
   <dialog.Dialog aria-label="Ticket booth" on.close={on.close()}>
     <form on.submit={climb_on()}>
       <h2>"Ticket booth"</h2>
-      <p>
-        "You hold ticket {game.number}. A friend with the same number gets the same chute and the same horse."
-      </p>
+      <HeldTicket key={game.your_link.query()}/>
       if game.waiting_link is some(link) {
         <p>
           <strong>
@@ -66,4 +65,37 @@ pub view Booth(on.close) {
       </footer>
     </form>
   </dialog.Dialog>
+}
+
+type Copying = not_tried | copied | refused(link: Text)
+
+// Its key is the link, so what it says of a copy goes if another tab moves you to another ride.
+view HeldTicket() {
+  var copying = Copying.not_tried
+
+  action copy_link() {
+    skip if running
+
+    link = address.of_link(game.your_link)
+    @copying = if await Clipboard.write(link) { :copied } else { :refused(link) }
+  }
+
+  <div>
+    <div class="held">
+      <p>
+        "You hold ticket {game.number}. A friend with the same number gets the same chute and the same horse."
+      </p>
+      <button type="button" on.click={copy_link()}>"Copy link"</button>
+    </div>
+    <div role="status">
+      match @copying {
+        :not_tried => {}
+        :copied => <p class="copied">"Link copied."</p>
+        :refused(link) => <p>
+          "This browser wouldn't copy the link. Here it is, to copy by hand:"
+          <span class="by-hand">{link}</span>
+        </p>
+      }
+    </div>
+  </div>
 }

@@ -4,6 +4,13 @@ import ./ticket { Ticket }
 // An evening goes by its first ticket.
 pub data Link { ticket: Ticket, is_evening: Bool }
 
+// What follows the page's own address.
+pub fn Link.query(self) -> Text {
+  claim result == if @is_evening { "?evening={@ticket}" } else { "?ticket={@ticket}" }
+
+  "?{if @is_evening { "evening" } else { "ticket" }}={@ticket}"
+}
+
 // Takes what an address gives for `ticket` and for `evening`. Returns none unless there's just one
 // of them, and it's a ticket's number.
 pub fn read_link(ticket: Str?, evening: Str?) -> Link? {
@@ -25,4 +32,10 @@ pub fn read_link(ticket: Str?, evening: Str?) -> Link? {
   }
 
   Link { ticket: try Ticket.of(try digits.bytes.parse_digits(10)), is_evening }
+}
+
+// No ticket is lost or changed on its way to a friend.
+pub proof fn a_link_reads_back(ticket: Ticket) {
+  claim read_link("{ticket}", none) == Link { ticket, is_evening: false }
+  claim read_link(none, "{ticket}") == Link { ticket, is_evening: true }
 }
