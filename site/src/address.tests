@@ -1,7 +1,7 @@
 import test_tabs { BrowserTab, css, open_blank_tab, open_tab, role, wait }
 import ./visits {
-  begin_evening, climb_on, counted, evenings_counted, held_ticket, journal, on_cards, open_evening,
-  open_ride, ride_plainly, saved_ride, take_turn, whereabouts,
+  begin_evening, climb_on, counted, evenings_counted, held_ticket, is_inside, journal, on_cards,
+  open_evening, open_ride, ride_plainly, saved_ride, take_turn, whereabouts,
 }
 
 with test_tabs
@@ -138,9 +138,9 @@ test "a link asks before it leaves a ride that's underway, even for the same tic
 
   // The booth has forgotten the link by the next time.
   tab.click("New ride")
-  expect not tab.has_text(role(:dialog), "Your link")
+  expect not tab.has_text(role(:dialog), "You opened a link")
   tab.visit("/?{query}")
-  expect tab.has_text(role(:dialog), "Your link")
+  expect tab.has_text(role(:dialog), "You opened a link")
   tab.click("Climb on")
   expect whereabouts(tab) == place and whereabouts(first) == place and journal(tab).is_empty()
   expect counted(tab) == [(11, false)]
@@ -188,4 +188,26 @@ test "a link opens when nothing can be saved" {
   tab.set_storage_full(true)
   tab.visit("/?ticket=11")
   expect whereabouts(tab) == "Single ride. You hold ticket 11."
+}
+
+test "on a small phone, a link's warnings are in sight, and Enter keeps your place" {
+  set_time_limit(120s)
+  tab = open_evening(11)
+  tab.click("Peek")
+  tab.resize(320, 600)
+  tab.visit("/?evening=11")
+  wait(1s)
+  for words in [
+    "You opened a link to an evening from ticket 11. Cancel keeps your place.",
+    "Ticket 11 will count as a loss in your record.",
+    "The evening that you're on will count as a loss in your record.",
+  ] {
+    expect is_inside(
+      tab.bounding_box(css("dialog p", text: words)),
+      tab.bounding_box(role(:dialog)),
+    )
+  }
+
+  tab.press("enter")
+  expect not tab.is_visible(role(:dialog)) and journal(tab).size == 1 and counted(tab).is_empty()
 }

@@ -10,6 +10,10 @@ pub view Booth(on.close) {
   var wanted: Ticket? = game.waiting_link?.ticket else game.random_ticket()
   var is_evening = game.waiting_link?.is_evening else false
 
+  // If a link opened the booth, Cancel has the focus. That brings the warnings into sight, and a
+  // stray Enter costs nothing.
+  live is_by_link = game.waiting_link is not none
+
   fn climb_on() {
     game.start(@wanted else return, is_evening: @is_evening)
     on.close()
@@ -19,14 +23,6 @@ pub view Booth(on.close) {
     <form on.submit={climb_on()}>
       <h2>"Ticket booth"</h2>
       <HeldTicket key={game.your_link.query()}/>
-      if game.waiting_link is some(link) {
-        <p>
-          <strong>
-            "Your link is for {if link.is_evening { "an evening from" } else { "a ride on" }} ticket {link.ticket}."
-          </strong>
-          " Climb on to start it, or Cancel to carry on where you were."
-        </p>
-      }
       <div class="segmented" role="group" aria-label="What to climb on">
         <button type="button" aria-pressed={not @is_evening} on.click={@is_evening = false}>
           "Single ride"
@@ -37,7 +33,7 @@ pub view Booth(on.close) {
       </div>
       <label>
         "Your next ticket, from 1 to 99999"
-        <input autofocus inputmode="numeric" value={edit @wanted}/>
+        <input autofocus={not @is_by_link} inputmode="numeric" value={edit @wanted}/>
       </label>
       if @is_evening and @wanted is some(wanted) {
         tickets = Evening(wanted).tickets()
@@ -50,6 +46,10 @@ pub view Booth(on.close) {
           </p>
         }
       }
+      if game.waiting_link is some(link) {
+        kind = if link.is_evening { "an evening from" } else { "a ride on" }
+        <p>"You opened a link to {kind} ticket {link.ticket}. Cancel keeps your place."</p>
+      }
       if is_underway(game.yours.board) {
         <p class="muted">"You'll leave the ride that you're on."</p>
       }
@@ -60,7 +60,7 @@ pub view Booth(on.close) {
         <p><strong>"The evening that you're on will count as a loss in your record."</strong></p>
       }
       <footer>
-        <button type="button" on.click={on.close()}>"Cancel"</button>
+        <button type="button" autofocus={@is_by_link} on.click={on.close()}>"Cancel"</button>
         <button class="primary" disabled={@wanted is none}>"Climb on"</button>
       </footer>
     </form>
