@@ -36,6 +36,7 @@ test "keys make no moves behind the rules" {
   tab.click("How to ride")
   expect tab.has_text(role(:dialog), "A peek costs 2 iron and shows the next 6 rings.")
   expect tab.has_text(role(:dialog), "starts the next ride with 4 iron, plus half")
+  expect tab.has_text(role(:dialog), "Copy link gives you a link to the ride or evening")
   tab.press("p")
   tab.click("Back to the ride")
   expect journal(tab).is_empty() and not tab.is_visible(role(:dialog))

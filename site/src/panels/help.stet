@@ -64,6 +64,15 @@ pub view Help(on.close) {
           "Evenings have their own line in your record. Leaving one after your first move is a loss, even between rides. If one of its tickets had already counted, it's only practice."
         </li>
       </ul>
+      <h3>"Links"</h3>
+      <ul>
+        <li>
+          "Under New ride, Copy link gives you a link to the ride or evening that you're on. A friend who opens it starts from the beginning, with the same chute, horses and fumbles. It carries none of your moves."
+        </li>
+        <li>
+          "A ride from a link counts like any other. If you open one partway through a ride or an evening, the booth asks before you leave."
+        </li>
+      </ul>
       <h3>"Keys"</h3>
       <shortcuts.Sheet class="keys" commands={keys.commands}/>
       <p>"To read about a ring, a prize or a guess, Tab to its row and use the arrow keys."</p>
