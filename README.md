@@ -6,7 +6,7 @@ each rider believed at every move.
 
     stet run --watch    # serves the page, and prints its address
     stet prove          # proves the claims
-    stet test           # runs the tests, some of them in Chromium
+    stet test --scripts # runs the tests, some of them in Chromium
     stet release        # writes the site to site/dist
 
 It's HTML and SVG, written in Stet, whose pages are experimental. It has been tried only in Chromium.
@@ -76,7 +76,7 @@ The booth offers a single ride, which is what a newcomer starts on, or an evenin
 - **Opening one never costs you a ride or an evening that's underway,** even a practice one, or the
   one that it names. The booth opens instead, with the link filled in and its usual warnings. "Climb
   on" leaves as it always does, and Cancel keeps your place.
-- **A link is used once.** It's then taken out of the address, so a reload carries on from where you are.
+- **The address is cleared once a link has been read,** so a reload carries on from where you are.
 - **A link starts nothing** if its number isn't a whole number from 1 to 99999, in digits alone, or
   if it names both a ticket and an evening. The page opens as usual, and says "That link has no
   ticket we can use." Anything else in the address is ignored, including a second `ticket` or a
@@ -161,7 +161,19 @@ An evening:
   ride's bluffers is only tested.
 - Totals, ties and winners are as told above. Nobody wins before the end or without points, and
   somebody does if anyone has points.
-- Starting the page's rides from what the evening carried, and drawing its table, are only tested.
+- Riders are placed by total and then by iron, and those who are level on both share a place. If the
+  evening has winners, just they are in first place.
+- Starting the page's rides from what the evening carried, and drawing its table and its steps, are
+  only tested.
+
+A link:
+
+- Its query is `?ticket=` or `?evening=` with the number, and nothing more.
+- One is accepted just when it names a ticket or an evening, not both, by digits that make 1 to
+  99999. It then gives that number and that kind, so every ticket reads back as itself. Reading one
+  never panics.
+- Finding those in the address, copying the link for what you're on, and starting the same ride as
+  the booth does are only tested.
 
 Your record:
 
@@ -191,13 +203,17 @@ Luck:
   once.
 - The booth's warnings, and which rides and evenings are called practice. These and the record are
   compared with a plain list, over random errands in two tabs.
+- That a link asks before leaving what's underway, and never changes the record by itself. Some of
+  those errands go by links.
+- That a link keeps the page's folder, and is shown if the browser won't copy it. test/folder.py
+  tries these on the built site.
 - That the keyboard reaches every tooltip, and that it and its ring, prize or guess are in sight, in
   windows from 320 to 1280 pixels wide.
 - That a double click makes one move.
 
 **Checked as it runs:** a ticket's number is in range, and a saved ride or evening keeps the rules.
 One that doesn't starts again. One that can't be read at all is left alone until you move, and you
-get a single ride on a new ticket.
+get a single ride on a new ticket, or what your link names.
 
 The sound is tested only for not breaking the page. Nobody has listened to it.
 
@@ -205,8 +221,10 @@ The sound is tested only for not breaking the page. Nobody has listened to it.
 
 In site/src, `rules/` is the game, and `minds/` is how riders guess and rivals choose. Neither has
 vars or views. `game.stet` holds the ride and the evening in play, `record.stet` keeps your record,
-`scene/` draws the carousel, and `panels/` is the rest of the page.
+`address.stet` reads and writes links, `scene/` draws the carousel, and `panels/` is the rest of the
+page.
 
 It uses Stet's look, icons, dialogs, tooltips, shortcuts and list keys, and extra/data_table for an
-evening's points. The four riders aren't a table, since they're cards that slide past each other. It
-leaves out toasts, since news is told on the carousel and kept in the journal.
+evening's points. The four riders aren't a table, since they're cards that slide past each other. A
+toast tells of a link that can't be used. Other news is told on the carousel and kept in the journal,
+and "Link copied." stands in the booth, where a refused link has to stay to be copied.
