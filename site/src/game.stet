@@ -47,7 +47,10 @@ pub var waiting_link: Link? = none
 pub live yours = @ride.view_for(:you)
 pub live your_guesses = beliefs(@yours)
 
-pub live your_link = Link { ticket: @evening?.first_ticket else @number, is_evening: @evening is not none }
+pub live your_link = Link {
+  ticket: @evening?.first_ticket else @number,
+  is_evening: @evening is not none,
+}
 
 pub live has_ended = @ride.board.is_over() and not @is_playing_out
 
