@@ -13,8 +13,6 @@ import tempfile
 import threading
 import time
 
-FOLDER = f"http://127.0.0.1:{os.environ['PORT']}/fair/"
-
 
 class Site(http.server.SimpleHTTPRequestHandler):
     may_copy = True
@@ -97,7 +95,8 @@ def check(tab):
 
 signal.signal(signal.SIGALRM, signal.default_int_handler)
 signal.alarm(120)
-server = http.server.ThreadingHTTPServer(("127.0.0.1", int(os.environ["PORT"])), Site)
+server = http.server.ThreadingHTTPServer(("127.0.0.1", 0), Site)
+FOLDER = f"http://127.0.0.1:{server.server_port}/fair/"
 threading.Thread(target=server.serve_forever, daemon=True).start()
 program = os.environ.get("CHROME_PATH") or shutil.which("chromium") or "google-chrome"
 with tempfile.TemporaryDirectory(ignore_cleanup_errors=True) as profile:
