@@ -106,9 +106,12 @@ The booth offers a single ride, which is what a newcomer starts on, or an evenin
 
 ## The rules it keeps
 
-**Proved,** for every chute and every sequence of moves. Making a move that's been chosen, and
-replaying a saved ride or evening, never panic. The claims about guesses, choices and scores cover the calls
-that don't.
+**Proved,** for every chute and every sequence of moves. The proofs are about the rules, and stop
+short of the page. That the page gives the rules the right ride and ticket, and that its words and
+pictures match their answers, is only tested.
+
+Making a move, replaying a saved ride or evening, and checking a link's number never crash. Working
+out guesses, rivals' choices and scores isn't proved free of crashes, but any answer keeps these rules.
 
 The ride, whether single or in an evening:
 
@@ -122,58 +125,52 @@ The ride, whether single or in an evening:
   reaches a ring that its buyer hasn't peeked at, though the count may have told them what it is.
 - A refused move changes nothing, and rivals choose only moves that are allowed. You can't move for
   a rival, nor a rival for you.
-- Replaying a ticket's moves gives back the very same ride, and is refused only if one of them wasn't
-  allowed. A saved ride's moves aren't checked against what the rivals would have chosen.
+- Replaying a ride's saved moves gives back the very same ride, and is refused only if one of them
+  wasn't allowed. They aren't checked against what the rivals would have chosen.
 - There's always a move to make until the ride is over, and it can't go on forever.
 - Points, places and ties are as told above, and nobody wins a ride without a prize.
-- Each move adds one public event, which truly says who did what, where the chute stood and how far
-  they had seen. Earlier events never change. Putting an event into words is only tested.
+- Each move adds one entry to the journal, which truly says who did what, where the chute stood and
+  how far they had seen. Earlier entries never change.
 
 What riders know:
 
-- A rider's view has only the public board and the rings that they've peeked at themselves. No move
-  tells them of a ring, except their own peek or its being taken.
+- A rider sees only what's public, and the rings that they've peeked at themselves. A ring is shown
+  to them only by their own peek, or when it's taken. They can still guess from what others do.
 - A rival makes the same move however the rings that they haven't peeked at are arranged, even the
-  ones that you've seen. The proof ends at `play_for_rival`, which chooses the move and makes it, and
-  package.stet bars the page from calling `choose` or `play` itself. It also bars every panel but
-  the review from turning a ticket into a ride, or moving an evening on by itself. That game.stet uses the right ride and ticket, and
-  gives the panels only your view, is only tested.
+  ones that you've seen. That the page shows you no more than you may see is only tested.
 - A guess of 0% or 100% is always true. That no other guess is written as one of those is only
   tested. A bar in the review is rounded, so a near certainty can fill it.
-- A ring is named iron or brass just when its rider has peeked at it or the count has settled it,
-  and always truly. A peek is marked as teaching nothing just when that holds of every ring that it
-  would show. Putting these on the right buttons, in words, is only tested.
+- A ring is called iron or brass just when you've peeked at it or the count has settled it, and
+  always truly. You're warned off a peek just when you know every ring that it would show.
 - A rival weighs their moves by the same guesses that the review works out for them. The review
   opens the chute only once the ride is over, and then has every step, with that step's move. When
-  it says that a rider had or hadn't seen a ring, that agrees with the event and the chute. Drawing
-  all this is only tested.
+  it says that a rider had or hadn't seen a ring, that's true.
 
 An evening:
 
-- It has three tickets in a row, and moves on just when a ride is over and isn't the third.
+- It has three tickets in a row, and moves on just when a ride is over and isn't the third. That each
+  ride uses the right one of the three is only tested.
 - The first ride starts as a single one does. A later one starts with the iron given above and with
   the last ride's bluffers caught, and neither is known until that ride is over. It has its ticket's
   own chute and horses, and nobody starts it with a prize or having seen a ring.
-- Just those who bluffed are caught, and just their bluffs get the review's "Yet the peek had
-  shown". Being caught stays the same throughout a ride.
-- A caught rider's swap gives the hint of a swap made without a peek, which is too slight for a
-  mark, and every other deed gives its usual hint. That the guesses and the marks use the right
-  ride's bluffers is only tested.
+- Just those who bluffed are caught, and the review points out just those swaps as bluffs. Who's
+  caught doesn't change during a ride.
+- A caught rider's swap hints at no more than a swap made without a peek, and their other moves hint
+  as usual. How hints become guesses, and the chute's "!" marks, is only tested.
 - Totals, ties and winners are as told above. Nobody wins before the end or without points, and
   somebody does if anyone has points.
 - Riders are placed by total and then by iron, and those who are level on both share a place. If the
   evening has winners, just they are in first place.
-- Starting the page's rides from what the evening carried, and drawing its table and its steps, are
-  only tested.
+- The page rebuilds an evening from its save, on a reload and on "Next ride". That a good save is
+  accepted, and gives back the same points, iron and bluffers, is only tested.
 
 A link:
 
 - Its query is `?ticket=` or `?evening=` with the number, and nothing more.
 - One is accepted just when it names a ticket or an evening, not both, by digits that make 1 to
-  99999. It then gives that number and that kind, so every ticket reads back as itself. Reading one
-  never panics.
-- Finding those in the address, copying the link for what you're on, and starting the same ride as
-  the booth does are only tested.
+  99999. It then gives that number and that kind, so every ticket reads back as itself.
+- Finding the number in the address, copying the link for what you're on, and starting the same ride
+  as the booth does are only tested.
 
 Your record:
 
@@ -181,15 +178,14 @@ Your record:
   otherwise not, so no ticket comes to count twice. The same holds of an evening, which goes by its
   first ticket. When a ride or an evening counts as finished or left, whether it was won, and keeping
   the record on the device are only tested.
-- An unfinished evening is found unfit to count just when it has counted already, or a ticket that it
-  has yet to finish has. That the page asks this in time, and then keeps it as practice, is only
-  tested.
+- An unfinished evening can't count if it has counted before, or if a ticket that it has yet to
+  finish has. The check for that is proved exact. That the page makes it in time, and keeps the
+  evening as practice from then on, is only tested.
 
 Luck:
 
-- A fumble is decided by the ticket and the turn alone. Each turn has one stream of random numbers
-  for its grip and another for a rival's whims, and no other turn shares them. That different
-  streams are unrelated is only tested.
+- A fumble is decided by the ticket and the turn alone. Each turn draws its own random numbers, and
+  draws separately for the fumble and for a rival's whims. That the draws are unrelated is only tested.
 
 **Only tested:**
 
@@ -198,7 +194,7 @@ Luck:
 - The guesses between 0% and 100%. Their arithmetic is compared with a count of every way to place
   the brass among seven rings. The weight of a swap or a fumble was tuned by simulated play, so they
   are estimates.
-- How well the rivals play, their tempers, and that choosing a move doesn't panic.
+- How well the rivals play, their tempers, and that choosing a move doesn't crash.
 - What the page shows, its keys, saving, reloading, two tabs at once, and that "Next ride" moves on
   once.
 - The booth's warnings, and which rides and evenings are called practice. These and the record are
@@ -212,8 +208,10 @@ Luck:
 - That a double click makes one move.
 
 **Checked as it runs:** a ticket's number is in range, and a saved ride or evening keeps the rules.
-One that doesn't starts again. One that can't be read at all is left alone until you move, and you
-get a single ride on a new ticket, or what your link names.
+One that doesn't starts again. One that can't be read at all is left alone until you move or climb
+on, and you get a single ride on a new ticket, or what your link names. A reload before then draws
+another ticket. A record that can't be read starts again from nothing. The page doesn't tell you of
+a save or a record that it couldn't use.
 
 The sound is tested only for not breaking the page. Nobody has listened to it.
 
@@ -223,6 +221,10 @@ In site/src, `rules/` is the game, and `minds/` is how riders guess and rivals c
 vars or views. `game.stet` holds the ride and the evening in play, `record.stet` keeps your record,
 `address.stet` reads and writes links, `scene/` draws the carousel, and `panels/` is the rest of the
 page.
+
+The proof that rivals can't see your peeks ends at `play_for_rival`, so package.stet bars the page
+from calling `choose` or `play` itself. It also bars every panel but the review from turning a ticket
+into a ride, and leaves it to game.stet to move an evening on.
 
 It uses Stet's look, icons, dialogs, tooltips, shortcuts and list keys, and extra/data_table for an
 evening's points. The four riders aren't a table, since they're cards that slide past each other. A
