@@ -67,6 +67,17 @@ class Tab:
     def click(self, label):
         self.wait_for(f"{button(label)}.click() ?? true")
 
+    def press_enter(self):
+        for kind in "keyDown", "keyUp":
+            self.call("Input.dispatchKeyEvent", type=kind, key="Enter", windowsVirtualKeyCode=13, text="\r")
+
+    def stored(self, key):
+        return json.loads(self.ask(f"localStorage['{key}']") or "null")
+
+    def forget_everything(self):
+        self.call("Page.navigate", url="about:blank")
+        self.call("Storage.clearDataForOrigin", origin=self.folder.removesuffix("/fair/"), storageTypes="all")
+
     def visit(self, query):
         self.call("Page.navigate", url=self.folder + query)
         self.wait_for(f"location.href == '{self.folder}'")

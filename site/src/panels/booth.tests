@@ -1,5 +1,8 @@
 import test_tabs { BrowserTab, css, open_tab, role, wait }
-import ../visits { climb_on, journal, on_cards, open_evening, open_ride, ride_plainly, whereabouts }
+import ../visits {
+  climb_on, counted, evenings_counted, is_inside, journal, on_cards, open_evening, open_ride,
+  ride_plainly, whereabouts,
+}
 
 with test_tabs
 
@@ -32,6 +35,66 @@ test "the booth opens with the focus on the ticket's number" {
   tab = open_ride(3)
   tab.click("New ride")
   expect tab.is_focused(css("dialog input"))
+}
+
+fn warnings_in_sight(tab: BrowserTab) -> Int {
+  booth = tab.bounding_box(role(:dialog))
+  warnings = tab.bounding_boxes(css("dialog p", showing: "will count as a loss"))
+  warnings.count(warning => is_inside(warning, booth))
+}
+
+fn losses(tab: BrowserTab) -> Int { counted(tab).size + evenings_counted(tab).size }
+
+// test/large_text.py tries this with larger fonts.
+test "Enter in the field shows what leaving would cost, and Climb on then leaves" {
+  set_time_limit(120s)
+  (width, height) = each((667, 331), (844, 390), (320, 568))
+  tab = open_tab("/?evening=11")
+  tab.resize(width, height)
+  tab.click("Peek")
+  tab.click("New ride")
+  tab.type(css("dialog input"), "5")
+  tab.press("enter")
+  expect losses(tab) == 0
+  expect tab.value(css("dialog input")) == "5" and tab.is_focused("Cancel")
+  expect warnings_in_sight(tab) == 2
+  tab.click("Climb on")
+  expect whereabouts(tab) == "Single ride. You hold ticket 5."
+  expect counted(tab) == [(11, false)] and evenings_counted(tab) == [(11, false)]
+}
+
+test "Enter on New ride costs nothing, however often it's pressed or long it's held" {
+  tab = open_tab("/?evening=11")
+  tab.click("Peek")
+  tab.focus("New ride")
+  for _ in 0..3 { tab.press("enter") }
+  tab.key_down("enter")
+  for _ in 0..10 { tab.key_repeat("enter") }
+  tab.key_up("enter")
+  expect losses(tab) == 0
+  if tab.is_visible(role(:dialog)) { tab.click("Cancel") }
+  expect whereabouts(tab) == "Ride 1 of 3. You hold ticket 11." and journal(tab).size == 1
+}
+
+test "Enter in the field climbs on at once when no loss is at stake" {
+  tab = open_tab("/?ticket=11")
+
+  // A practice ride is underway, but costs nothing to leave.
+  is_practice = each(false, true)
+  if is_practice {
+    tab.store(:local, "brass-ring-record", `[{"ticket":11,"is_win":true}]`)
+    tab.click("Peek")
+  }
+
+  before = counted(tab)
+  tab.click("New ride")
+  tab.type(css("dialog input"), "0")
+  tab.press("enter")
+  expect tab.has_text(role(:dialog), "You hold ticket 11.")
+  tab.type(css("dialog input"), "5")
+  tab.press("enter")
+  expect not tab.is_visible(role(:dialog)) and whereabouts(tab) == "Single ride. You hold ticket 5."
+  expect counted(tab) == before and evenings_counted(tab).is_empty()
 }
 
 // The path and the query of the link that the open booth copies.
