@@ -21,4 +21,8 @@ limits site
   only site/src/minds/hindsight, site/src/rules/evening may use site/src/rules/ride.Ride.opened_chute
   only site/src/panels/review may use site/src/minds/hindsight.look_back
 
+  // Starting a ride can record a loss. The booth warns of that, and a result has none at stake.
+  only site/src/game, site/src/panels/booth, site/src/panels/podium may use site/src/game.start
+  only site/src/game may use site/src/record.add, site/src/record.add_evening
+
 ui site/

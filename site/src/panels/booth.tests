@@ -1,3 +1,4 @@
+import random
 import test_tabs { BrowserTab, css, open_tab, role, wait }
 import ../visits {
   climb_on, counted, evenings_counted, is_inside, journal, on_cards, open_evening, open_ride,
@@ -95,6 +96,50 @@ test "Enter in the field climbs on at once when no loss is at stake" {
   tab.press("enter")
   expect not tab.is_visible(role(:dialog)) and whereabouts(tab) == "Single ride. You hold ticket 5."
   expect counted(tab) == before and evenings_counted(tab).is_empty()
+}
+
+type Stake = ride | evening | both
+
+// Puts you where leaving would cost just that, and returns how many losses it is.
+fn put_at_stake(tab: BrowserTab, stake: Stake) -> Int {
+  for key in ["brass-ring-ride", "brass-ring-record", "brass-ring-evenings"] {
+    tab.store(:local, key, if key == "brass-ring-ride" { "\{}" } else { "[]" })
+  }
+
+  tab.visit(if stake == :ride { "/?ticket=11" } else { "/?evening=11" })
+  if stake == :evening { ride_plainly(tab) } else { tab.click("Peek") }
+  if stake == :both { 2 } else { 1 }
+}
+
+test "whatever the keys and the wheel do, a loss takes Climb on itself, with its warning in sight" {
+  set_time_limit(120s)
+  (seed, stake, width, height) = each(
+    (1, Stake.both, 667, 331),
+    (2, Stake.both, 320, 256),
+    (3, Stake.ride, 568, 240),
+    (4, Stake.evening, 667, 331),
+  )
+  var rng = random.new(seed)
+  keys = ["tab", "tab", "shift+tab", "enter", "shift+enter", "ctrl+enter", "space", "5"]
+  tab = open_tab("/")
+  tab.set_frame_rate(5)
+  tab.resize(width, height)
+  for _ in 0..2 {
+    at_stake = put_at_stake(tab, stake)
+    before = losses(tab)
+    while losses(tab) == before {
+      if not tab.is_visible(role(:dialog)) { tab.press_in("New ride", "enter") }
+      if rng.chance(0.4) { tab.scroll_by(role(:dialog), 0.0, F64(rng.below(600) - 400)) }
+      is_on_climb_on = tab.is_focused("Climb on")
+      if is_on_climb_on { expect warnings_in_sight(tab) == at_stake }
+      key = keys[rng.below(keys.size)]
+      tab.press(key)
+      if losses(tab) != before {
+        expect is_on_climb_on and (key.ends_with("enter") or key == "space")
+        expect losses(tab) == before + at_stake
+      }
+    }
+  }
 }
 
 // The path and the query of the link that the open booth copies.
