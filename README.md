@@ -89,6 +89,9 @@ The booth offers a single ride, which is what a newcomer starts on, or an evenin
 - **A ride that you leave counts as a loss.** You leave it by climbing on another, even with the same
   ticket, after your first move and before its end. A peek is a move. The booth warns you whenever
   climbing on would cost you that loss, and only then.
+- **Only "Climb on" itself can cost you a loss,** and the warnings are in sight beside it. While a
+  loss is at stake, Enter in the ticket's field brings them into sight and puts the focus on Cancel.
+  Otherwise it climbs on.
 - **Evenings have a line of their own,** on every result once one has counted. A shared win is a win.
   Each ride of an evening still counts, or is practice, by its own ticket.
 - **An evening is practice if any of its tickets had counted when it began,** even by the ride that
@@ -199,6 +202,8 @@ Luck:
   once.
 - The booth's warnings, and which rides and evenings are called practice. These and the record are
   compared with a plain list, over random errands in two tabs.
+- That a loss takes a press of "Climb on" with its warning in sight, over random keys and scrolling
+  in windows down to 240 pixels high. test/large_text.py tries fonts of up to 32 pixels.
 - That a link asks before leaving what's underway, and never changes the record by itself. Some of
   those errands go by links.
 - That a link keeps the page's folder, and is shown if the browser won't copy it. test/folder.py

@@ -6,7 +6,9 @@ WARNINGS_IN_SIGHT = """{
   const booth = document.querySelector('dialog'), edges = booth.getBoundingClientRect()
   const warnings = [...booth.querySelectorAll('p')].filter(line => line.innerText.includes('as a loss'))
   const boxes = [...warnings, %s].map(part => part.getBoundingClientRect())
-  warnings.length == 2 && boxes.every(box => box.top >= edges.top && box.bottom <= edges.bottom)
+  const top = Math.max(edges.top, visualViewport.offsetTop)
+  const bottom = Math.min(edges.bottom, visualViewport.offsetTop + visualViewport.height)
+  warnings.length == 2 && boxes.every(box => box.top >= top && box.bottom <= bottom)
 }""" % button("Climb on")
 
 

@@ -19,8 +19,19 @@ pub view Booth(on.close) {
     on.close()
   }
 
+  // Enter in the field can come before the warnings have been seen.
+  fn enter_ticket() {
+    if game.leaving_is_a_loss or game.leaving_loses_evening {
+      Window.focus("booth-cancel")
+      Window.scroll_into_view("booth-footer")
+    } else {
+      climb_on()
+    }
+  }
+
   <dialog.Dialog aria-label="Ticket booth" on.close={on.close()}>
-    <form on.submit={climb_on()}>
+    // With no submit button, the form is sent only from its field.
+    <form novalidate on.submit={enter_ticket()}>
       <h2>"Ticket booth"</h2>
       <HeldTicket key={game.your_link.query()}/>
       <div class="segmented" role="group" aria-label="What to climb on">
@@ -53,15 +64,19 @@ pub view Booth(on.close) {
       if is_underway(game.yours.board) {
         <p class="muted">"You'll leave the ride that you're on."</p>
       }
-      if game.leaving_is_a_loss {
-        <p><strong>"Ticket {game.number} will count as a loss in your record."</strong></p>
-      }
-      if game.leaving_loses_evening {
-        <p><strong>"The evening that you're on will count as a loss in your record."</strong></p>
-      }
-      <footer>
-        <button type="button" autofocus={@is_by_link} on.click={on.close()}>"Cancel"</button>
-        <button class="primary" disabled={@wanted is none}>"Climb on"</button>
+      <footer id="booth-footer">
+        if game.leaving_is_a_loss {
+          <p><strong>"Ticket {game.number} will count as a loss in your record."</strong></p>
+        }
+        if game.leaving_loses_evening {
+          <p><strong>"The evening that you're on will count as a loss in your record."</strong></p>
+        }
+        <button type="button" id="booth-cancel" autofocus={@is_by_link} on.click={on.close()}>
+          "Cancel"
+        </button>
+        <button type="button" class="primary" disabled={@wanted is none} on.click={climb_on()}>
+          "Climb on"
+        </button>
       </footer>
     </form>
   </dialog.Dialog>
