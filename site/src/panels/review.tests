@@ -1,6 +1,6 @@
-import test_tabs { BrowserTab, css, role, wait }
+import test_tabs { BrowserTab, css, open_tab, role, wait }
 import ../rules/board { Move }
-import ../visits { open_ride, plain_moves }
+import ../visits { journal, open_evening, open_ride, plain_moves, play_to_the_end, ride_plainly }
 
 with test_tabs
 
@@ -39,6 +39,48 @@ test "the review says what lay behind a swap" {
     ([Move.swap(:behind)][..], "That was a guess, with ring 3 unseen."),
   )
   expect review_after(trade).has_text(css(".review .caption"), motive)
+}
+
+fn caption_at(tab: BrowserTab, step: Int) -> Text {
+  tab.type("Move", "{step}")
+  tab.texts(css(".review .caption")).join("")
+}
+
+test "a rival's swap for a ring that had to be brass isn't called a guess" {
+  set_time_limit(120s)
+  tab = open_tab("/?ticket=38")
+  tab.set_frame_rate(2)
+  play_to_the_end(tab)
+  end = journal(tab).size
+  expect caption_at(tab, end - 4)
+    == "Lap 9: Mabel swapped with you, for horse 1. The count had shown that ring 29 was brass."
+  for (step, rider) in [(end - 3, "Otto"), (end - 2, "Vesper")] {
+    words = caption_at(tab, step)
+    expect words.starts_with("Lap 9: {rider} swapped")
+    expect words.ends_with(". The count had shown that ring 30 was brass.")
+  }
+}
+
+test "nor is your swap for a ring that had to be iron, and it isn't a bluff" {
+  (swap, words) = each(
+    (Move.swap(:behind), "Mabel, for horse 3. The count had shown that ring 23 was iron."),
+    (Move.swap(:ahead), "Otto, for horse 1. You had seen that ring 21 was brass."),
+  )
+
+  // You trade first on lap 5, and last on lap 6.
+  opening =
+    plain_moves(16, :take_one) + [:peek] + plain_moves(4, :take_one) + [:stay, :stay, :stay, swap]
+  tab = open_evening(3)
+  ride_plainly(tab, opening: opening)
+  expect caption_at(tab, opening.size) == "Lap 6: You swapped with {words}"
+  expect tab.has_text(css(".scorecard"), "Nobody bluffed in this ride.")
+}
+
+test "a swap for a ring that was in doubt is still a guess" {
+  tab = open_ride(11)
+  ride_plainly(tab, opening: [:swap(:behind)])
+  expect caption_at(tab, 1)
+    == "Lap 1: You swapped with Mabel, for horse 2. That was a guess, with ring 2 unseen."
 }
 
 test "the slider runs from before the first move to the last brass" {
