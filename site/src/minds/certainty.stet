@@ -1,5 +1,6 @@
 // What a rider is certain of, going only by their own guesses.
-import ../rules/board { Board, peek_end }
+import ../rules/bluffs { motive_for }
+import ../rules/board { Board, Event, peek_end }
 import ../rules/chute { Metal }
 import ../rules/ride { Ride }
 import ../rules/seating { Rider }
@@ -52,5 +53,24 @@ pub proof fn a_peek_is_warned_of_just_when_idle(ride: Ride, rider: Rider) {
     }
   } by {
     a_ring_is_named_just_when_known(ride, rider, depth)
+  }
+}
+
+// The review calls a swap a guess just when its rider was in doubt of the ring that it was for.
+// `ride` is as it stood before the swap, `swap` is the entry that the journal then got, and `rings`
+// is the opened chute.
+pub proof fn a_swap_is_a_guess_just_when_in_doubt(ride: Ride, swap: Event, rings: [Metal]) {
+  require swap.front == ride.board.front() and swap.seen_to == ride.board.seen_by(swap.rider)
+  require rings == ride.board.dispensed + ride.hidden()
+  claim if swap.deed is :swapped(_, _, to)
+      and beliefs(ride.view_for(swap.rider)) returns chances
+      and motive_for(swap, rings) returns motive {
+    (motive is some(:blind(_))) == (to < ride.hidden().size and known_metal(chances[to]) is none)
+  }
+
+  if swap.deed is :swapped(_, _, to) and to < ride.hidden().size {
+    a_ring_is_named_just_when_known(ride, swap.rider, to)
+    prove rings[max(swap.front, swap.seen_to)..]
+      == ride.hidden()[ride.view_for(swap.rider).peeked.size..]
   }
 }
