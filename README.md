@@ -41,6 +41,9 @@ left and right arrows. In a narrow window, the chute moves along to show the rin
   bluff. The button then warns you, going only by what you know.
 - **Vesper is in the mood to bluff after about 55% of her peeks,** on the turn that she buys one.
   One whim decides both the peek and the bluff.
+- **The review calls a swap a guess only if its rider was in doubt** of the ring that it put them in
+  line for. If they hadn't seen it, but the count had settled it for them, the review says "The count
+  had shown that ring 29 was brass.", or "iron". Such a swap is never a bluff.
 
 ### An evening
 
@@ -147,7 +150,8 @@ What riders know:
   always truly. You're warned off a peek just when you know every ring that it would show.
 - A rival weighs their moves by the same guesses that the review works out for them. The review
   opens the chute only once the ride is over, and then has every step, with that step's move. When
-  it says that a rider had or hadn't seen a ring, that's true.
+  it says that a rider had or hadn't seen a ring, or what the count had shown them, that's true.
+- The review calls a swap a guess just when its rider's own guess at that ring was neither 0% nor 100%.
 
 An evening:
 

@@ -106,6 +106,7 @@ fn caption(moment: Hindsight) -> Text {
   motive = match motive_for(latest, moment.rings) {
     some(:saw_brass(ring)) => " {latest.rider.label} had seen that ring {ring + 1} was brass."
     some(:saw_iron(ring)) => " Yet the peek had shown that ring {ring + 1} was iron!"
+    some(:counted(ring, metal)) => " The count had shown that ring {ring + 1} was {metal.name}."
     some(:blind(ring)) => " That was a guess, with ring {ring + 1} unseen."
     none => ""
   }

@@ -16,6 +16,11 @@ test motive {
   10, 16, 14 => some(:saw_iron(12))
   27, 30, 27 => some(:saw_iron(29))
   28, 30, 29 => none
+  10, 0, 9   => some(:counted(12, :iron))
+  10, 0, 10  => some(:blind(12))
+  10, 12, 11 => some(:counted(12, :iron))
+  27, 28, 29 => some(:blind(29))
+  27, 29, 29 => some(:counted(29, :brass))
 }
 
 test "everyone who bluffed is caught, once, and nobody else" {
