@@ -74,10 +74,6 @@ class Tab:
     def stored(self, key):
         return json.loads(self.ask(f"localStorage['{key}']") or "null")
 
-    def forget_everything(self):
-        self.call("Page.navigate", url="about:blank")
-        self.call("Storage.clearDataForOrigin", origin=self.folder.removesuffix("/fair/"), storageTypes="all")
-
     def visit(self, query):
         self.call("Page.navigate", url=self.folder + query)
         self.wait_for(f"location.href == '{self.folder}'")

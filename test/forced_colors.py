@@ -51,11 +51,12 @@ def expect_plain(tab, selector, least_contrast):
 
 
 def open_ride(tab, moves):
-    tab.forget_everything()
-    tab.visit("?ticket=11")
-    tab.ask(f"localStorage['brass-ring-ride'] = '{json.dumps({'ticket': 11, 'moves': moves})}'; document.body.remove()")
+    tab.ask(f"localStorage['brass-ring-ride'] = '{json.dumps({'ticket': 11, 'moves': moves})}'")
     tab.visit("")
-    tab.wait_for("document.querySelector('.journal li') != null")
+    tab.wait_for(f"document.querySelectorAll('.journal li').length == {len(moves)}")
+
+    # Pictures are much quicker without the carousel.
+    tab.ask("document.querySelector('.stage').style.visibility = 'hidden'")
 
 
 def review_step(tab, step):
@@ -83,10 +84,40 @@ def check_a_peek(tab):
     assert len(expect_plain(tab, ".rider-you .seen", 3)) == 6
 
 
+# This goes by kinds of element and not by class, so that it covers words and marks that are added.
+def check_every_word_and_mark(tab):
+    panels = ":is([aria-label='The chute'], .review)"
+    words = f"{panels} :is(text, h2, p, small, span)"
+    marks = f"{panels} :is(i, rect:not(.well, [height='0']))"
+    riders = {"rider-you", "rider-mabel", "rider-otto", "rider-vesper"}
+
+    # Each scene ends on your pass, so it holds still.
+    for side, passes in ("ahead", 3), ("behind", 0):
+        everyone_peeks_and_swaps = ["peek", {"swap": side}] * 4
+        open_ride(tab, everyone_peeks_and_swaps + ["let_go"] * passes)
+        expect_plain(tab, words, 4.5)
+        expect_plain(tab, ".tell", 4.5)
+        expect_plain(tab, marks, 3)
+        expect_plain(tab, ".journal li::before", 3)
+        for owned in ".slot .dot", ".slot .tell":
+            found = expect_plain(tab, owned, 3)
+            assert all(len(mark["riders"]) == 1 and mark["riders"][0] in mark["html"] for mark in found), found
+            assert {mark["riders"][0] for mark in found} == riders, found
+
+    # By then some rings have gone.
+    open_ride(tab, everyone_peeks_and_swaps + PLAIN_RIDE[4:])
+    for step in 8, 30:
+        review_step(tab, step)
+        expect_plain(tab, words, 4.5)
+        expect_plain(tab, marks, 3)
+
+
 with open_tab() as tab:
     tab.call("Emulation.setDeviceMetricsOverride", width=1280, height=900, deviceScaleFactor=2, mobile=False)
+    tab.visit("?ticket=11")
     for theme in "light", "dark":
         print(theme)
         media = {"forced-colors": "active", "prefers-color-scheme": theme, "prefers-reduced-motion": "reduce"}
         tab.call("Emulation.setEmulatedMedia", features=[{"name": name, "value": media[name]} for name in media])
+        check_every_word_and_mark(tab)
         check_a_peek(tab)

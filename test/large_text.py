@@ -19,7 +19,7 @@ def record(tab):
 with open_tab() as tab:
     for width, height, font in (360, 640, 20), (667, 331, 20), (320, 256, 16), (360, 640, 32), (667, 331, 32):
         print(width, "by", height, "with a font of", font)
-        tab.forget_everything()
+        tab.ask("localStorage.clear()")
         tab.resize(width, height)
         tab.call("Page.setFontSizes", fontSizes={"standard": font})
         tab.visit("?evening=11")
