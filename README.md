@@ -33,6 +33,9 @@ the fumbles, so a friend can try the same one, by its number or by a link.
 To read a tooltip without a mouse, Tab to the chute, the prizes or a rider's guesses, and use the
 left and right arrows. In a narrow window, the chute moves along to show the ring that you're on.
 
+In a high-contrast theme, the chute's and the review's words, numbers and underlines take the theme's
+own color. A rider's dots and "!" keep the color behind their portrait, with an edge round them.
+
 ### Peeks and bluffs
 
 - **Everyone sees a peek being paid for, and how far it reaches.** Only what it showed is private. A
@@ -214,6 +217,8 @@ Luck:
   tries these on the built site.
 - That the keyboard reaches every tooltip, and that it and its ring, prize or guess are in sight, in
   windows from 320 to 1280 pixels wide.
+- That in a light and a dark high-contrast theme, the chute's and the review's words have a contrast
+  of 4.5 to 1, and their marks 3 to 1. test/forced_colors.py measures that in Chromium's own two themes.
 - That a double click makes one move.
 
 **Checked as it runs:** a ticket's number is in range, and a saved ride or evening keeps the rules.

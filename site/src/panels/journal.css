@@ -6,3 +6,7 @@ li::before { content: ""; flex: none; width: 0.55rem; height: 0.55rem; border-ra
 li small { flex: none; margin-inline-start: auto; color: var(--faded); font-size: 0.72rem }
 .quiet { color: var(--faded) }
 .brass { color: var(--brass); font-weight: 700 }
+
+@media (forced-colors: active) {
+  li::before { forced-color-adjust: none; border: 1px solid CanvasText }
+}

@@ -26,3 +26,14 @@ header small { color: var(--faded); font-size: 0.75rem }
 @media (width < 44rem) {
   .caption { min-height: 3lh }
 }
+
+/* A high-contrast theme replaces the panel's background, but not SVG's fills. */
+@media (forced-colors: active) {
+  .truth text, .seen { fill: CanvasText }
+  .truth .brass { filter: none }
+  .truth .gone { opacity: 1 }
+  .truth .gone circle { opacity: 0.3 }
+  .well { fill: CanvasText; fill-opacity: 0.08 }
+  .bar { stroke: CanvasText; vector-effect: non-scaling-stroke }
+  .mind g:focus-visible .well { stroke: Highlight }
+}

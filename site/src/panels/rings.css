@@ -56,3 +56,12 @@ header { display: flex; flex-wrap: wrap; align-items: baseline; justify-content:
   /* Only six rings fit, so the row moves along by four while a later one has the focus. */
   .chute:has(.slot:nth-child(n + 7):focus) .slot { margin-left: -60% }
 }
+
+/* A high-contrast theme replaces backgrounds, but not SVG's fills. A rider's marks keep the color
+   of their portrait, with an edge that shows on any ground. */
+@media (forced-colors: active) {
+  .chute { mask-image: none }
+  .ring text { fill: CanvasText }
+  .dot, .tell { forced-color-adjust: none; border: 1px solid CanvasText }
+  .dot { width: clamp(0.45rem, 2vw, 0.6rem); height: clamp(0.45rem, 2vw, 0.6rem) }
+}
