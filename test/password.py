@@ -28,7 +28,34 @@ def check_a_ticket(tab):
     load(tab, secret)
 
 
+# What you'd notice of opening an address, reloading, moving, reloading again and copying the link.
+def visit(tab, address, save):
+    tab.ask(f"localStorage.clear(); localStorage['brass-ring-ride'] = '{save}'")
+
+    # Going to a fragment of the present address wouldn't load the page.
+    load(tab, tab.folder + "?away")
+    seen = []
+    for step in lambda: load(tab, address), lambda: reload(tab), lambda: tab.click("Peek"), lambda: reload(tab):
+        step()
+        seen.append(tab.wait_for("""new Promise(requestAnimationFrame).then(() =>
+          [location.href, localStorage['brass-ring-ride'], document.body.innerText])"""))
+    tab.click("New ride")
+    tab.copy_link()
+    return seen + [tab.wait_for("navigator.clipboard.readText()")]
+
+
+def check_every_address(tab):
+    for rest in "", "?ticket=3", "?evening=11&from=mail#top", "?ticket=0", "index.html?from=mail#top":
+        for save in '{"ticket":5}', '{"ticket":5,"moves":["peek"]}':
+            usual = visit(tab, tab.folder + rest, save)
+            for secret in "ann:pw@", "ann@", "a%40b:p%2F%3F@":
+                address = tab.folder.replace("//", "//" + secret) + rest
+                seen = visit(tab, address, save)
+                assert seen == usual, (address, seen, usual)
+
+
 with open_tab() as tab:
     for name in "clipboard-read", "clipboard-write":
         tab.call("Browser.setPermission", permission={"name": name}, setting="granted")
     check_a_ticket(tab)
+    check_every_address(tab)
