@@ -75,6 +75,7 @@ The booth offers a single ride, which is what a newcomer starts on, or an evenin
 - **"Copy link", in the booth, is for what you're on,** whatever is typed there. It copies the page's
   own address with `?ticket=11` for a single ride, or `?evening=11` for an evening, by its first
   ticket. If the browser refuses, the booth shows the link to copy by hand.
+- **A name and a password in the address change nothing,** and "Copy link" leaves them out.
 - **A link carries only that number, and whether it's for an evening.** Everyone who starts from it
   gets the same chute, horses and fumbles as from that number at the booth.
 - **Opening one puts you on that ride or evening,** ready for its first move. From there it plays
@@ -214,7 +215,7 @@ Luck:
 - That a link asks before leaving what's underway, and never changes the record by itself. Some of
   those errands go by links.
 - That a link keeps the page's folder, and is shown if the browser won't copy it. test/folder.py
-  tries these on the built site.
+  tries these on the built site, and test/password.py tries addresses with a name and a password.
 - That the keyboard reaches every tooltip, and that it and its ring, prize or guess are in sight, in
   windows from 320 to 1280 pixels wide.
 - That in a light and a dark high-contrast theme, the chute's and the review's words have a contrast
@@ -243,4 +244,5 @@ into a ride, and leaves it to game.stet to move an evening on.
 It uses Stet's look, icons, dialogs, tooltips, shortcuts and list keys, and extra/data_table for an
 evening's points. The four riders aren't a table, since they're cards that slide past each other. A
 toast tells of a link that can't be used. Other news is told on the carousel and kept in the journal,
-and "Link copied." stands in the booth, where a refused link has to stay to be copied.
+and "Link copied." stands in the booth, where a refused link has to stay to be copied. Links
+aren't read by Stet's router, which leaves the page blank if its address has a name or a password.

@@ -1,15 +1,16 @@
-// The page's address, which may be a friend's link.
+// The page's address, which may be a friend's link. Stet's router can't read it for us, since that
+// fails to start if the address has a name or a password.
 import browser
-import router
 import widgets/toasts
 import ./rules/links { Link, read_link }
 
 // Takes the link out of the address, so that a reload doesn't open it again. Returns none if
 // there's no link, or it can't be used.
 pub fn take_link() -> Link? {
-  (ticket, evening) = (router.query("ticket"), router.query("evening"))
+  query = URLSearchParams(window.location.search)
+  (ticket, evening) = (query.get("ticket"), query.get("evening"))
   if ticket is none and evening is none { return none }
-  window.history.replace_state(none, "", own_address())
+  clear()
   link = read_link(ticket, evening)
   if link is none {
     toasts.show("That link has no ticket we can use.", kind: :warning, duration: 0s)
@@ -18,7 +19,13 @@ pub fn take_link() -> Link? {
   link
 }
 
+// The browser refuses a new address unless it has the same name and password. `document.url` has
+// those, and `window.location` doesn't.
+fn clear() {
+  window.history.replace_state(none, "", document.url.cut('#').0.cut('?').0)
+}
+
 pub fn of_link(link: Link) -> Text { own_address() + link.query() }
 
-// It has no query and no fragment.
+// It has no name, password, query or fragment.
 fn own_address() -> Text { "{window.location.origin}{window.location.pathname}" }
