@@ -183,6 +183,22 @@ test "a link leaves a save that can't be read alone until you move" {
   expect whereabouts(tab) == "Ride 1 of 3. You hold ticket 11." and journal(tab).size == 1
 }
 
+test "a link outlasts reloads while the save can't be read, and goes once you move" {
+  tab = open_blank_tab()
+  tab.store(:local, "brass-ring-ride", "nonsense")
+  tab.visit("/?evening=11")
+  for _ in 0..2 {
+    tab.reload()
+    expect whereabouts(tab) == "Ride 1 of 3. You hold ticket 11." and saved_ride(tab) == "nonsense"
+  }
+
+  tab.click("Peek")
+  expect tab.address() == "/"
+  tab.reload()
+  expect journal(tab).size == 1 and not tab.is_visible(role(:dialog)) and tab.address() == "/"
+  expect counted(tab).is_empty() and evenings_counted(tab).is_empty()
+}
+
 test "a link opens when nothing can be saved" {
   tab = open_blank_tab()
   tab.set_storage_full(true)
