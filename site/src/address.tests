@@ -199,6 +199,50 @@ test "a link outlasts reloads while the save can't be read, and goes once you mo
   expect counted(tab).is_empty() and evenings_counted(tab).is_empty()
 }
 
+type Sequel = nothing | cancel | move | climb_on | other_tab_moves | newer_tab_moves
+
+test "whatever was saved and whatever follows a link, a reload carries on from where you are" {
+  set_time_limit(120s)
+  (found, is_unreadable) = each(
+    (`{}`, false),
+    (`{"ticket":3,"moves":["take_two"]}`, false),
+    (`{"ticket":3,"moves":["dance"]}`, true),
+    ("nonsense", true),
+  )
+  query = each("ticket=11", "evening=11")
+  for sequel in Sequel.all {
+    if sequel == :newer_tab_moves and not is_unreadable { continue }
+    tab = open_blank_tab(browser: sequel.name)
+    tab.store(:local, "brass-ring-ride", found)
+    tab.visit("/?{query}")
+    match sequel {
+      :nothing => {}
+      :cancel => _ = held_ticket(tab)
+      :move => tab.click("Peek")
+      :climb_on => climb_on(tab, 5)
+      :other_tab_moves => tab.store(:local, "brass-ring-ride", `{"ticket":5,"moves":["peek"]}`)
+      :newer_tab_moves => tab.store(:local, "brass-ring-ride", `{"ticket":3,"moves":["sing"]}`)
+    }
+
+    // The link stays in the address just while nothing else can bring you back.
+    is_unsaved = is_unreadable and sequel is :nothing | :cancel | :newer_tab_moves
+    before = (whereabouts(tab), journal(tab), saved_ride(tab))
+    tab.reload()
+    expect not tab.is_visible(role(:dialog))
+    expect (whereabouts(tab), journal(tab), saved_ride(tab)) == before
+    expect tab.address() == if is_unsaved { "/?{query}" } else { "/" }
+    expect counted(tab).is_empty() and evenings_counted(tab).is_empty()
+    tab.close()
+  }
+}
+
+test "a link that can't be used is refused just once, though the save can't be read" {
+  tab = open_blank_tab()
+  tab.store(:local, "brass-ring-ride", "nonsense")
+  tab.visit("/?ticket=0")
+  expect tab.is_visible(refusal) and tab.address() == "/"
+}
+
 test "a link opens when nothing can be saved" {
   tab = open_blank_tab()
   tab.set_storage_full(true)
