@@ -84,6 +84,8 @@ The booth offers a single ride, which is what a newcomer starts on, or an evenin
   one that it names. The booth opens instead, with the link filled in and its usual warnings. "Climb
   on" leaves as it always does, and Cancel keeps your place.
 - **The address is cleared once a link has been read,** so a reload carries on from where you are.
+  But if your saved ride can't be read, the link stays there until you move or climb on, or another
+  tab does. Until then, a reload opens it again.
 - **A link starts nothing** if its number isn't a whole number from 1 to 99999, in digits alone, or
   if it names both a ticket and an evening. The page opens as usual, and says "That link has no
   ticket we can use." Anything else in the address is ignored, including a second `ticket` or a
@@ -214,6 +216,7 @@ Luck:
   in windows down to 240 pixels high. test/large_text.py tries fonts of up to 32 pixels.
 - That a link asks before leaving what's underway, and never changes the record by itself. Some of
   those errands go by links.
+- That a reload carries on from a link, whether the save was empty, damaged or unreadable.
 - That a link keeps the page's folder, and is shown if the browser won't copy it. test/folder.py
   tries these on the built site, and test/password.py tries addresses with a name and a password.
 - That the keyboard reaches every tooltip, and that it and its ring, prize or guess are in sight, in
@@ -224,8 +227,8 @@ Luck:
 
 **Checked as it runs:** a ticket's number is in range, and a saved ride or evening keeps the rules.
 One that doesn't starts again. One that can't be read at all is left alone until you move or climb
-on, and you get a single ride on a new ticket, or what your link names. A reload before then draws
-another ticket. A record that can't be read starts again from nothing. The page doesn't tell you of
+on, and you get a single ride on a new ticket, or what your link names. With no link, a reload
+before then draws another ticket. A record that can't be read starts again from nothing. The page doesn't tell you of
 a save or a record that it couldn't use.
 
 The sound is tested only for not breaking the page. Nobody has listened to it.

@@ -4,24 +4,24 @@ import browser
 import widgets/toasts
 import ./rules/links { Link, read_link }
 
-// Takes the link out of the address, so that a reload doesn't open it again. Returns none if
-// there's no link, or it can't be used.
-pub fn take_link() -> Link? {
+// Returns none if there's no link. One that can't be used is refused, and cleared.
+pub fn find_link() -> Link? {
   query = URLSearchParams(window.location.search)
   (ticket, evening) = (query.get("ticket"), query.get("evening"))
   if ticket is none and evening is none { return none }
-  clear()
   link = read_link(ticket, evening)
   if link is none {
+    clear()
     toasts.show("That link has no ticket we can use.", kind: :warning, duration: 0s)
   }
 
   link
 }
 
-// The browser refuses a new address unless it has the same name and password. `document.url` has
-// those, and `window.location` doesn't.
-fn clear() {
+// Takes the link out of the address, so that a reload doesn't open it again.
+pub fn clear() {
+  // The browser refuses a new address unless it has the same name and password. `document.url` has
+  // those, and `window.location` doesn't.
   window.history.replace_state(none, "", document.url.cut('#').0.cut('?').0)
 }
 

@@ -81,7 +81,11 @@ pub fn would_be_practice(next: Evening) -> Bool {
 task open {
   // The rivals give you a moment to get your bearings.
   resume(@saved.value, 1s)
-  if address.take_link() is some(link) { open_link(link) }
+  open_link(address.find_link() else return)
+
+  // While the save can't be read, only the link can bring you back after a reload.
+  await until not @saved.is_unreadable
+  address.clear()
 }
 
 // Only the booth lets you leave what's underway, since it warns of what that costs.
