@@ -69,6 +69,7 @@ The booth offers a single ride, which is what a newcomer starts on, or an evenin
 - **The last result gives the stage to the evening.** The headline names its winner, and the steps
   show the totals in the evening's order, where riders who are level on total and iron stand equally
   high. A smaller line names the third ride's winner, and that ride's prizes are on the cards alone.
+  The evening's winner is named again above the table of points.
 
 ### Links
 
@@ -228,10 +229,18 @@ Luck:
 **Checked as it runs:** a ticket's number is in range, and a saved ride or evening keeps the rules.
 One that doesn't starts again. One that can't be read at all is left alone until you move or climb
 on, and you get a single ride on a new ticket, or what your link names. With no link, a reload
-before then draws another ticket. A record that can't be read starts again from nothing. The page doesn't tell you of
-a save or a record that it couldn't use.
+before then draws another ticket. A record that can't be read starts again from nothing.
 
 The sound is tested only for not breaking the page. Nobody has listened to it.
+
+## Its limits
+
+- **Damaged saves and records go unannounced.** The page doesn't tell you of one that it couldn't use.
+- **An edited save can win.** Its moves have to be allowed, but needn't be the ones that the rivals
+  would have chosen, and the win counts in that device's record.
+- **Tooltips need a mouse or a keyboard.** A finger can't show one, and the prizes' names and the
+  review's percentages are shown only there.
+- **The letter keys need a Latin layout.** The buttons work with any.
 
 ## The code
 
@@ -242,7 +251,8 @@ page.
 
 The proof that rivals can't see your peeks ends at `play_for_rival`, so package.stet bars the page
 from calling `choose` or `play` itself. It also bars every panel but the review from turning a ticket
-into a ride, and leaves it to game.stet to move an evening on.
+into a ride, and leaves it to game.stet to move an evening on and to write the record. Of the panels,
+only the booth and the result may start a ride.
 
 It uses Stet's look, icons, dialogs, tooltips, shortcuts and list keys, and extra/data_table for an
 evening's points. The four riders aren't a table, since they're cards that slide past each other. A
