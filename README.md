@@ -85,8 +85,8 @@ The booth offers a single ride, which is what a newcomer starts on, or an evenin
   one that it names. The booth opens instead, with the link filled in and its usual warnings. "Climb
   on" leaves as it always does, and Cancel keeps your place.
 - **The address is cleared once a link has been read,** so a reload carries on from where you are.
-  But if your saved ride can't be read, the link stays there until you move or climb on, or another
-  tab does. Until then, a reload opens it again.
+  But if your saved ride can't be read, the link stays there until a ride is saved in its place, as
+  when you move or climb on. Until then, a reload opens it again.
 - **A link starts nothing** if its number isn't a whole number from 1 to 99999, in digits alone, or
   if it names both a ticket and an evening. The page opens as usual, and says "That link has no
   ticket we can use." Anything else in the address is ignored, including a second `ticket` or a

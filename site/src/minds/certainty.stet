@@ -70,7 +70,5 @@ pub proof fn a_swap_is_a_guess_just_when_in_doubt(ride: Ride, swap: Event, rings
 
   if swap.deed is :swapped(_, _, to) and to < ride.hidden().size {
     a_ring_is_named_just_when_known(ride, swap.rider, to)
-    prove rings[max(swap.front, swap.seen_to)..]
-      == ride.hidden()[ride.view_for(swap.rider).peeked.size..]
   }
 }
