@@ -241,6 +241,7 @@ The sound is tested only for not breaking the page. Nobody has listened to it.
 - **Tooltips need a mouse or a keyboard.** A finger can't show one, and the prizes' names and the
   review's percentages are shown only there.
 - **The letter keys need a Latin layout.** The buttons work with any.
+- **With very large text on a small phone, the page is wider than the screen.**
 
 ## The code
 
