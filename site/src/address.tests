@@ -146,6 +146,26 @@ test "a link asks before it leaves a ride that's underway, even for the same tic
   expect counted(tab) == [(11, false)]
 }
 
+test "Escape forgets a waiting link, and the booth lets you choose something else in its place" {
+  tab = open_tab("/?ticket=11")
+  tab.click("Peek")
+  tab.visit("/?evening=5")
+  expect tab.attribute("Evening", "aria-pressed") == "true"
+  tab.press("escape")
+  expect not tab.is_visible(role(:dialog)) and journal(tab) == ["You peeked at rings 1–6."]
+  expect counted(tab).is_empty() and evenings_counted(tab).is_empty()
+  tab.click("New ride")
+  expect tab.attribute("Single ride", "aria-pressed") == "true"
+  expect not tab.has_text(role(:dialog), "You opened a link")
+
+  tab.visit("/?evening=5")
+  tab.click("Single ride")
+  tab.type(css("dialog input"), "12")
+  tab.click("Climb on")
+  expect whereabouts(tab) == "Single ride. You hold ticket 12."
+  expect counted(tab) == [(11, false)] and evenings_counted(tab).is_empty()
+}
+
 test "a link asks between an evening's rides too" {
   tab = open_evening(11)
   ride_plainly(tab)

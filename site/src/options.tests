@@ -1,5 +1,5 @@
 import test_tabs { css, wait }
-import ./visits { open_ride, take_turn }
+import ./visits { climb_on, open_ride, take_turn }
 
 with test_tabs
 
@@ -19,4 +19,13 @@ test "sound is off until you ask, and then stays on" {
   take_turn(tab, "Stay put")
   tab.reload()
   expect tab.attribute("Sound", "aria-pressed") == "true"
+}
+
+test "Quick outlasts a reload and a new ride, and leaves the sound off" {
+  tab = open_ride(3)
+  tab.click("Quick")
+  tab.reload()
+  climb_on(tab, 5)
+  expect tab.attribute("Quick", "aria-pressed") == "true"
+  expect tab.attribute("Sound", "aria-pressed") == "false"
 }

@@ -143,6 +143,13 @@ test "an older save keeps its record, and is practice only if it had yet to be f
   expect counted(tab) == [(900, true), (11, false)]
 }
 
+test "a record that can't be read starts again from nothing" {
+  open_blank_tab().store(:local, "brass-ring-record", "nonsense")
+  tab = open_ride(11)
+  ride_plainly(tab)
+  expect result_in(tab) == (false, "You've won 1 of 1 ride.")
+}
+
 test "a ride that ends in three tabs counts once, and none calls it practice" {
   tabs = [open_ride(5, moves: plain_moves(18, :take_one)), open_tab("/"), open_tab("/")]
   for tab in tabs { expect result_in(tab) == (false, "You've won 0 of 1 ride.") }
@@ -341,6 +348,19 @@ test "an old save that's put back can't count an evening on a ticket that has co
   tab.store(:local, "brass-ring-ride", unspoiled)
   ride_evening(tab)
   expect calls_evening_practice(tab) and evenings_counted(tab).is_empty()
+}
+
+test "an evening that's saved as practice stays so, though its ride still counts" {
+  tab = open_tab("/?evening=11")
+  tab.click("Peek")
+  expect saved_ride(tab)
+    == `{"ticket":11,"moves":["peek"],"is_practice":false,"evening":{"first_ticket":11,"earlier":[],"is_practice":false}}`
+  tab.store(:local, "brass-ring-ride", saved_ride(tab).replace("false}}", "true}}"))
+  tab.reload()
+  expect tab.texts(css(".which-ride")) == ["Practice evening Ride 1 of 3"]
+  expect losses_warned_of(tab) == (true, false)
+  climb_on(tab, 3)
+  expect counted(tab) == [(11, false)] and evenings_counted(tab).is_empty()
 }
 
 test "an evening that ends in three tabs counts once, and none calls it practice" {

@@ -95,6 +95,20 @@ test "on a later lap, the trades count from the front of the chute" {
   ]
 }
 
+test "near the end of the chute, a horse may have no ring in line" {
+  tab = open_ride(11, moves: plain_moves(28, :take_one) + [:stay])
+  expect tab.texts(css(".move"))[1]
+    == "Swap with Vesper Pay 2 iron for horse 4, with no ring in line."
+}
+
+test "the last ring can't be taken as two" {
+  tab = open_ride(172, moves: plain_moves(29, :take_one))
+  expect tab.texts(css(".move"))[2] == "Take two Only one ring is left."
+  before = journal(tab)
+  tab.press("2")
+  expect journal(tab) == before and tab.has_text(css(".prompt"), "Ring 30 is in reach.")
+}
+
 test "the count alone can settle a ring, so that a peek at it is only a bluff" {
   tab = open_ride(172, moves: plain_moves(29, :take_one))
   expect tab.texts(css(".move small"))[..2] == [

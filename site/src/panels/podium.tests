@@ -71,6 +71,17 @@ fn steps(tab: BrowserTab) -> List<(Text, Int)> {
   })
 }
 
+test "riders who are level in a ride stand equally high, and the next stands two levels lower" {
+  tab = open_ride(11)
+  ride_plainly(tab)
+  expect steps(tab) == [
+    ("You 9 points 10 iron", 8),
+    ("Mabel 3 points 10 iron", 7),
+    ("Vesper 3 points 10 iron", 7),
+    ("Otto 2 points 10 iron", 5),
+  ]
+}
+
 test "the last result gives the stage to the evening, and the earlier ones don't" {
   set_time_limit(120s)
   tab = open_evening(11)
@@ -110,6 +121,27 @@ test "riders who share the evening stand equally high" {
     ("Otto 12 points 15 iron", 6),
     ("Mabel 11 points 16 iron", 5),
   ]
+}
+
+test "an evening where nobody reaches has no winner, and four level steps" {
+  tab = open_evening(11)
+  for ride in 1..=3 {
+    set_moves(tab, plain_moves(48, :let_go))
+    if ride < 3 { tab.click("Next ride") }
+  }
+
+  expect tab.texts(css(".podium > :is(h2, p)")) == [
+    "Nobody won a thing",
+    "Nobody won a thing in this ride",
+    "The music stopped with 5 brass still in the chute.",
+  ]
+  expect steps(tab) == [
+    ("You 0 points 7 iron", 8),
+    ("Mabel 0 points 7 iron", 8),
+    ("Otto 0 points 7 iron", 8),
+    ("Vesper 0 points 7 iron", 8),
+  ]
+  expect tab.texts(css(".podium button")) == ["Another evening"]
 }
 
 test "the fullest last result fits the stage" {

@@ -14,6 +14,20 @@ test "your peek shows six rings, and the count sets the odds of the rest" {
   expect tab.count(css(".ring .brass")) == 2
 }
 
+test "the rings that the count has settled are named too, but have no dot" {
+  tab = open_ride(3, moves: plain_moves(16, :take_one))
+  tab.click("Peek")
+  expect tab.texts(css(".watchers span")) == List.filled_by(10, depth => "{17 + depth}")
+  for ring in 17..=26 {
+    metal = if ring == 21 { "brass" } else { "iron" }
+    expect tab.texts(css("[data-ring='{ring}'] .ring text")) == [metal]
+    expect tab.count(css("[data-ring='{ring}'] circle.{metal}")) == 1
+    expect tab.count(css("[data-ring='{ring}'] .dot.rider-you")) == if ring <= 22 { 1 } else { 0 }
+  }
+
+  expect tab.attribute(css("[data-ring='23']"), "data-tip") == "Ring 23: 0% brass."
+}
+
 test "a rival's peek shows only how far she looked" {
   tab = open_ride(11, moves: [:stay, :peek, :stay, :stay, :stay])
   expect tab.texts(css(".ring text")) == List.filled(10, "17%")
