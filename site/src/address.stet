@@ -2,10 +2,10 @@
 // fails to start if the address has a name or a password.
 import browser
 import widgets/toasts
-import ./rules/links { Link, read_link }
+import ./rules/booking { Booking, read_link }
 
 // Returns none if there's no link. One that can't be used is refused, and cleared.
-pub fn find_link() -> Link? {
+pub fn find_link() -> Booking? {
   query = URLSearchParams(window.location.search)
   (ticket, evening) = (query.get("ticket"), query.get("evening"))
   if ticket is none and evening is none { return none }
@@ -25,7 +25,7 @@ pub fn clear() {
   window.history.replace_state(none, "", document.url.cut('#').0.cut('?').0)
 }
 
-pub fn of_link(link: Link) -> Text { own_address() + link.query() }
+pub fn link_to(booking: Booking) -> Text { own_address() + booking.query() }
 
 // It has no name, password, query or fragment.
 fn own_address() -> Text { "{window.location.origin}{window.location.pathname}" }

@@ -6,8 +6,8 @@ import ./minds/rivals { beliefs }
 import ./minds/turns { play_for_rival, play_for_you }
 import ./record
 import ./rules/board { Move, Start }
+import ./rules/booking { Booking }
 import ./rules/evening { Evening, replay_evening, start_after }
-import ./rules/links { Link }
 import ./rules/outcomes { is_evening_underway, is_underway }
 import ./rules/prizes { champions }
 import ./rules/ticket { Ticket, fresh_ride, replay }
@@ -41,13 +41,13 @@ var ride = fresh_ride(1)
 var is_playing_out = false
 
 // A link that's waiting at the booth, since it came while a ride or an evening was underway.
-pub var waiting_link: Link? = none
+pub var waiting_link: Booking? = none
 
 // The page is drawn from your view, so it can't show more than you know.
 pub live yours = @ride.view_for(:you)
 pub live your_guesses = beliefs(@yours)
 
-pub live your_link = Link {
+pub live your_booking = Booking {
   ticket: @evening?.first_ticket else @number,
   is_evening: @evening is not none,
 }
@@ -89,15 +89,15 @@ task open {
 }
 
 // Only the booth lets you leave what's underway, since it warns of what that costs.
-fn open_link(link: Link) {
+fn open_link(link: Booking) {
   if is_underway(@ride.board)
       or (@evening is some(current) and is_evening_underway(current, @ride.board)) {
     @waiting_link = link
   } else if @saved.is_unreadable {
     // That save is left alone until you move.
-    resume(beginning(link.ticket, link.is_evening), 0s)
+    resume(beginning(link), 0s)
   } else {
-    start(link.ticket, is_evening: link.is_evening)
+    start(link)
   }
 }
 
@@ -109,17 +109,18 @@ pub fn make_move(move: Move) {
 
 pub fn random_ticket() -> Ticket { 1 + Random.below(99_999) }
 
-pub fn start(ticket: Ticket, is_evening: Bool = false) {
+pub fn start(booking: Booking) {
   // The evening goes first, since counting its ride as left would spoil it.
   if @leaving_loses_evening and @evening is some(left) { record.add_evening(left, false) }
   if @leaving_is_a_loss { record.add(@number, false) }
-  fresh = beginning(ticket, is_evening)
+  fresh = beginning(booking)
   @saved.set(fresh)
   resume(fresh, 0s)
 }
 
-fn beginning(ticket: Ticket, is_evening: Bool) -> Saved {
-  if not is_evening { return Saved { ticket } }
+fn beginning(booking: Booking) -> Saved {
+  ticket = booking.ticket
+  if not booking.is_evening { return Saved { ticket } }
   Saved { ticket, evening: to_save(Evening(ticket), record.spoils(Evening(ticket), 0)) }
 }
 
@@ -140,7 +141,8 @@ fn follow_other_tab() { resume(@saved.value, handover_time) }
 fn resume(from: Saved, delay: Duration) {
   if not load(from) {
     ticket = from.evening?.first_ticket else from.ticket else random_ticket()
-    if not load(beginning(ticket, from.evening is not none)) { panic("a beginning breaks no rule") }
+    booking = Booking { ticket, is_evening: from.evening is not none }
+    if not load(beginning(booking)) { panic("a beginning breaks no rule") }
   }
 
   // A new ticket is yours at once. But a ride that can't be read may be a newer version's, so only

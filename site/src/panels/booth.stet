@@ -2,20 +2,23 @@
 import widgets/dialog
 import ../address
 import ../game
+import ../rules/booking { Booking }
 import ../rules/evening { Evening }
 import ../rules/outcomes { is_underway }
 import ../rules/ticket { Ticket }
 
 pub view Booth(on.close) {
-  var wanted: Ticket? = game.waiting_link?.ticket else game.random_ticket()
+  // Each control has a var, since the field may hold no ticket. All else goes by `booking`.
+  var typed: Ticket? = game.waiting_link?.ticket else game.random_ticket()
   var is_evening = game.waiting_link?.is_evening else false
+  live booking = @typed.map(ticket => Booking { ticket, is_evening: @is_evening })
 
   // If a link opened the booth, Cancel has the focus. That brings the warnings into sight, and a
   // stray Enter costs nothing.
   live is_by_link = game.waiting_link is not none
 
   fn climb_on() {
-    game.start(@wanted else return, is_evening: @is_evening)
+    game.start(@booking else return)
     on.close()
   }
 
@@ -33,7 +36,7 @@ pub view Booth(on.close) {
     // With no submit button, the form is sent only from its field.
     <form novalidate on.submit={enter_ticket()}>
       <h2>"Ticket booth"</h2>
-      <HeldTicket key={game.your_link.query()}/>
+      <HeldTicket key={game.your_booking.query()}/>
       <div class="segmented" role="group" aria-label="What to climb on">
         <button type="button" aria-pressed={not @is_evening} on.click={@is_evening = false}>
           "Single ride"
@@ -44,12 +47,12 @@ pub view Booth(on.close) {
       </div>
       <label>
         "Your next ticket, from 1 to 99999"
-        <input autofocus={not @is_by_link} inputmode="numeric" value={edit @wanted}/>
+        <input autofocus={not @is_by_link} inputmode="numeric" value={edit @typed}/>
       </label>
-      if @is_evening and @wanted is some(wanted) {
-        tickets = Evening(wanted).tickets()
+      if @booking is some(booking) and booking.is_evening {
+        tickets = Evening(booking.ticket).tickets()
         <p>"Three rides, on tickets {tickets[0]}, {tickets[1]} and {tickets[2]}."</p>
-        if game.would_be_practice(Evening(wanted)) {
+        if game.would_be_practice(Evening(booking.ticket)) {
           <p>
             <strong>
               "That evening will be practice: one of its tickets will already have counted."
@@ -74,7 +77,7 @@ pub view Booth(on.close) {
         <button type="button" id="booth-cancel" autofocus={@is_by_link} on.click={on.close()}>
           "Cancel"
         </button>
-        <button type="button" class="primary" disabled={@wanted is none} on.click={climb_on()}>
+        <button type="button" class="primary" disabled={@booking is none} on.click={climb_on()}>
           "Climb on"
         </button>
       </footer>
@@ -91,7 +94,7 @@ view HeldTicket() {
   action copy_link() {
     skip if running
 
-    link = address.of_link(game.your_link)
+    link = address.link_to(game.your_booking)
     @copying = if await Clipboard.write(link) { :copied } else { :refused(link) }
   }
 

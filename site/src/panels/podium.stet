@@ -2,6 +2,7 @@
 import ../game
 import ../record
 import ../rules/board { Board }
+import ../rules/booking { Booking }
 import ../rules/prizes { Prize, Score, champions, place_of, prizes_of, score_of }
 import ../rules/seating { Rider }
 import ../scene/figures { Portrait }
@@ -85,13 +86,15 @@ view Step(rider: Rider, place: Int, score: Score, prizes: List<Prize> = []) {
 }
 
 view Onward() {
+  fn start_another(is_evening: Bool) {
+    game.start(Booking { ticket: game.random_ticket(), is_evening })
+  }
+
   match game.evening {
-    none => <button class="primary" on.click={game.start(game.random_ticket())}>
-      "Ride again"
-    </button>
+    none => <button class="primary" on.click={start_another(false)}>"Ride again"</button>
     some(evening) if evening.is_last_ride() => <button
       class="primary"
-      on.click={game.start(game.random_ticket(), is_evening: true)}
+      on.click={start_another(true)}
     >
       "Another evening"
     </button>
