@@ -16,8 +16,11 @@ limits site
   // A ticket's number gives away its chute, so no panel may turn one into a ride. Only the review
   // and the catching of bluffers may open the chute.
   only site/src/rules/ticket may use site/src/rules/chute.Chute.shuffled, site/src/rules/ride.Ride.new
-  only site/src/game, site/src/minds/hindsight, site/src/rules/evening may use site/src/rules/ticket.fresh_ride, site/src/rules/ticket.replay
-  only site/src/game, site/src/rules/evening may use site/src/rules/evening.Evening.next, site/src/rules/evening.replay_evening
+  only site/src/progress, site/src/minds/hindsight, site/src/rules/evening may use site/src/rules/ticket.fresh_ride, site/src/rules/ticket.replay
+  only site/src/game, site/src/save may use site/src/progress.Progress.beginning, site/src/progress.Progress.replayed
+  only site/src/game may use site/src/save.stet
+  only site/src/game, site/src/rules/evening may use site/src/rules/evening.Evening.next
+  only site/src/save, site/src/rules/evening may use site/src/rules/evening.replay_evening
   only site/src/minds/hindsight, site/src/rules/evening may use site/src/rules/ride.Ride.opened_chute
   only site/src/panels/review may use site/src/minds/hindsight.look_back
 

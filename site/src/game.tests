@@ -1,6 +1,6 @@
 import test_tabs { css, open_blank_tab, open_tab, wait }
 import ./minds/rivals { choose }
-import ./rules/ticket { play, whims_on }
+import ./rules/ticket { fresh_ride, play, whims_on }
 import ./visits { held_ticket, journal, open_ride, take_turn, wait_for_your_turn }
 import ./words { narrate }
 
