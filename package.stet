@@ -26,6 +26,6 @@ limits site
 
   // Starting a ride can record a loss. The booth warns of that, and a result has none at stake.
   only site/src/game, site/src/panels/booth, site/src/panels/podium may use site/src/game.start
-  only site/src/game may use site/src/record.add, site/src/record.add_evening
+  only site/src/game may use site/src/record.count_leaving, site/src/record.count_finish
 
 ui site/

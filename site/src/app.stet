@@ -45,7 +45,7 @@ view Page() {
             <LapSign
               board={@board}
               evening={game.evening}
-              is_practice_evening={game.is_practice_evening}
+              is_practice_evening={game.practice.evening}
             />
           }
           if game.has_ended { <Podium board={@board}/> }
@@ -56,7 +56,7 @@ view Page() {
               evening={evening}
               board={@board}
               next_start={next_start}
-              is_practice={game.is_practice_evening}
+              is_practice_evening={game.practice.evening}
             />
           }
           <Review key={game.number} events={@board.events}/>

@@ -8,7 +8,6 @@ import ./rules/board { Move }
 import ./rules/booking { Booking }
 import ./rules/evening { Evening }
 import ./rules/outcomes { is_evening_underway, is_underway }
-import ./rules/prizes { champions }
 import ./rules/ticket { Ticket }
 import ./save { Saved }
 import ./scene/layout { resting_spin }
@@ -28,7 +27,6 @@ pub var waiting_link: Booking? = none
 pub live number = @current.ticket
 pub live moves = @current.moves
 pub live evening = @current.evening
-pub live is_practice = @current.practice.ride
 pub live your_booking = @current.booking()
 pub live next_start = @current.next_start()
 
@@ -41,23 +39,10 @@ pub live has_ended = @current.board().is_over() and not @is_playing_out
 pub live is_your_turn =
   not @is_playing_out and not @current.board().is_over() and @current.board().mover() == :you
 
-// An evening that began as one that counts can still be spoiled, as when an old save is put back.
-pub live is_practice_evening = @evening is some(whole)
-  and (@current.practice.evening
-    or @is_practice
-    or record.spoils(whole, whole.rides_finished(@current.board())))
+pub live practice = record.practice_in(@current)
+pub live losses_if_left = record.losses_if_left(@current)
 
-// The booth warns of these two, and `start` acts on them.
-pub live leaving_is_a_loss = is_underway(@current.board()) and not record.has(@number)
-
-pub live leaving_loses_evening = @evening is some(whole)
-  and is_evening_underway(whole, @current.board())
-  and not @is_practice_evening
-
-// Whether an evening would be practice, once you had left this ride for it.
-pub fn would_be_practice(next: Evening) -> Bool {
-  record.spoils(next, 0) or (@leaving_is_a_loss and next.tickets().has(@number))
-}
+pub fn would_be_practice(next: Evening) -> Bool { record.would_be_practice(next, @current) }
 
 task open {
   // The rivals give you a moment to get your bearings.
@@ -91,9 +76,7 @@ pub fn make_move(move: Move) {
 pub fn random_ticket() -> Ticket { 1 + Random.below(99_999) }
 
 pub fn start(booking: Booking) {
-  // The evening goes first, since counting its ride as left would spoil it.
-  if @leaving_loses_evening and @evening is some(left) { record.add_evening(left, false) }
-  if @leaving_is_a_loss { record.add(@number, false) }
+  record.count_leaving(@current)
   fresh = beginning(booking)
   @saved.set(Saved.from(fresh))
   take_up(fresh, 0s)
@@ -101,14 +84,14 @@ pub fn start(booking: Booking) {
 
 fn beginning(booking: Booking) -> Progress {
   var fresh = Progress.beginning(booking)
-  fresh.practice.evening = fresh.evening is some(whole) and record.spoils(whole, 0)
+  record.settle_practice(edit fresh)
   fresh
 }
 
 pub fn next_ride() {
   next = @evening?.next(@moves) else return
   shown = copy @saved.value
-  moved_on = Saved.before_ride(next, @is_practice_evening)
+  moved_on = Saved.before_ride(next, @practice.evening)
 
   // If another tab has got there first, this one only catches up.
   @saved.change(it => if it == shown { it = copy moved_on })
@@ -148,16 +131,12 @@ action play_on(your_move: Move?, delay: Duration) {
 
 // Saves the move that has just been made, and shows it on the carousel.
 fn play_out() {
-  @current.practice.ride = @current.board().is_over() and record.has(@number)
-  @current.practice.evening = @is_practice_evening
+  record.settle_practice(edit @current)
 
   // Another tab may be about to make the same last move. It has to hear of the move before it hears
   // of the record, or it would take this finish for practice.
   @saved.set(Saved.from(@current))
-  if @current.board().is_over() { record.add(@number, champions(@current.board()).has(:you)) }
-  if @evening is some(whole) and whole.is_over(@current.board()) and not @is_practice_evening {
-    record.add_evening(whole, whole.champions(@current.board()).has(:you))
-  }
+  record.count_finish(@current)
 
   @is_playing_out = true
   await motion.act_out(@current.board().events.last() else panic("every move is recorded"))

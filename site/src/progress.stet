@@ -9,7 +9,8 @@ import ./rules/ticket { Ticket, fresh_ride, replay }
 // Whether the ride and the evening are practice, and so don't count in your record.
 pub data Practice { ride: Bool = false, evening: Bool = false }
 
-// `moves` are all that have been made in `ride`, and `practice` is as it stood at the last of them.
+// `moves` are all that have been made in `ride`. `practice` is as it was settled at the last of
+// them, and `record.practice_in` brings it up to date.
 pub type Progress {
   pub readonly ticket: Ticket,
   pub readonly moves: List<Move> = [],

@@ -1,28 +1,87 @@
-// How many of your rides and evenings on this device have counted, and how many of those you won.
+// Your record on this device, and every decision about what counts in it.
 import storage
+import ./progress { Practice, Progress }
 import ./rules/evening { Evening }
-import ./rules/outcomes { Outcome, count_once, has_counted, is_spoiled }
+import ./rules/outcomes {
+  Outcome, count_once, has_counted, is_evening_underway, is_spoiled, is_underway,
+}
+import ./rules/prizes { champions }
 import ./rules/ticket { Ticket }
 
-live saved = storage.slot("brass-ring-record", List<Outcome>())
+live saved_rides = storage.slot("brass-ring-record", List<Outcome>())
 live saved_evenings = storage.slot("brass-ring-evenings", List<Outcome>())
 
-pub live rides = @saved.value.size
-pub live wins = @saved.value.count(outcome => outcome.is_win)
+pub live rides = @saved_rides.value.size
+pub live wins = @saved_rides.value.count(outcome => outcome.is_win)
 pub live evenings = @saved_evenings.value.size
 pub live evening_wins = @saved_evenings.value.count(outcome => outcome.is_win)
 
-pub fn has(ticket: Ticket) -> Bool { has_counted(@saved.value, ticket) }
+// What is practice as things stand. This alone says whether an evening can count.
+pub fn practice_in(progress: Progress) -> Practice {
+  settled = progress.practice
+  evening = progress.evening else return settled
 
-pub fn spoils(evening: Evening, rides_finished: Size) -> Bool {
-  is_spoiled(evening, rides_finished, @saved.value, @saved_evenings.value)
+  // An evening is practice if it has ever been, if the ride that has just ended was, or if the
+  // record already has what it has yet to finish, as when an old save is put back.
+  finished = evening.rides_finished(progress.board())
+  Practice {
+    ride: settled.ride,
+    evening: settled.evening
+      or settled.ride
+      or is_spoiled(evening, finished, @saved_rides.value, @saved_evenings.value),
+  }
 }
 
-pub fn add(ticket: Ticket, is_win: Bool) {
-  @saved.change(list => count_once(edit list, Outcome { ticket, is_win }))
+// Call this at a beginning, and after each move. It has to come before `count_finish`, after which
+// the record has the ticket whether the ride was practice or not.
+pub fn settle_practice(edit progress: Progress) {
+  progress.practice.ride = progress.board().is_over() and has_ticket(progress.ticket)
+  progress.practice = practice_in(progress)
 }
 
-pub fn add_evening(evening: Evening, is_win: Bool) {
+// Whether the evening `next` would be practice, once you had left `progress` for it.
+pub fn would_be_practice(next: Evening, progress: Progress) -> Bool {
+  is_spoiled(next, 0, @saved_rides.value, @saved_evenings.value)
+    or (losses_if_left(progress).ride and next.tickets().has(progress.ticket))
+}
+
+pub data Losses { ride: Bool, evening: Bool }
+
+// The booth warns of these, and `count_leaving` records them.
+pub fn losses_if_left(progress: Progress) -> Losses {
+  board = progress.board()
+  Losses {
+    ride: is_underway(board) and not has_ticket(progress.ticket),
+    evening: progress.evening is some(evening)
+      and is_evening_underway(evening, board)
+      and not practice_in(progress).evening,
+  }
+}
+
+pub fn count_leaving(progress: Progress) {
+  losses = losses_if_left(progress)
+  if losses.evening and progress.evening is some(evening) { add_evening(evening, false) }
+  if losses.ride { add_ride(progress.ticket, false) }
+}
+
+// Records the ride if it's over, and then its evening if that's over too.
+pub fn count_finish(progress: Progress) {
+  board = progress.board()
+  if not board.is_over() { return }
+  add_ride(progress.ticket, champions(board).has(:you))
+  evening = progress.evening else return
+  if evening.is_over(board) and not practice_in(progress).evening {
+    add_evening(evening, evening.champions(board).has(:you))
+  }
+}
+
+fn has_ticket(ticket: Ticket) -> Bool { has_counted(@saved_rides.value, ticket) }
+
+fn add_ride(ticket: Ticket, is_win: Bool) {
+  @saved_rides.change(list => count_once(edit list, Outcome { ticket, is_win }))
+}
+
+fn add_evening(evening: Evening, is_win: Bool) {
   latest = Outcome { ticket: evening.first_ticket, is_win }
   @saved_evenings.change(list => count_once(edit list, latest))
 }

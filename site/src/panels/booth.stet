@@ -24,7 +24,7 @@ pub view Booth(on.close) {
 
   // Enter in the field can come before the warnings have been seen.
   fn enter_ticket() {
-    if game.leaving_is_a_loss or game.leaving_loses_evening {
+    if game.losses_if_left.ride or game.losses_if_left.evening {
       Window.focus("booth-cancel")
       Window.scroll_into_view("booth-footer")
     } else {
@@ -68,10 +68,10 @@ pub view Booth(on.close) {
         <p class="muted">"You'll leave the ride that you're on."</p>
       }
       <footer id="booth-footer">
-        if game.leaving_is_a_loss {
+        if game.losses_if_left.ride {
           <p><strong>"Ticket {game.number} will count as a loss in your record."</strong></p>
         }
-        if game.leaving_loses_evening {
+        if game.losses_if_left.evening {
           <p><strong>"The evening that you're on will count as a loss in your record."</strong></p>
         }
         <button type="button" id="booth-cancel" autofocus={@is_by_link} on.click={on.close()}>

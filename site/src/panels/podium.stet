@@ -30,7 +30,7 @@ pub view Podium(board: Board) {
     if board.brass_left() > 0 {
       <p>"The music stopped with {board.brass_left()} brass still in the chute."</p>
     }
-    if game.is_practice {
+    if game.practice.ride {
       <p class="practice">"This ride was practice: its ticket had already counted."</p>
     }
     <ol>

@@ -10,7 +10,7 @@ import ../words { catches, verdict }
 data Line { name: Text, points: List<Int>, total: Int }
 Line is fields.Fields
 
-pub view Scorecard(evening: Evening, board: Board, next_start: Start, is_practice: Bool) {
+pub view Scorecard(evening: Evening, board: Board, next_start: Start, is_practice_evening: Bool) {
   live rides = evening.earlier.size + 1
   live lines = Rider.all.map(rider => Line {
     name: rider.label,
@@ -27,7 +27,7 @@ pub view Scorecard(evening: Evening, board: Board, next_start: Start, is_practic
     <div class="news">
       if evening.is_last_ride() {
         <h2 class="verdict">{verdict(evening.champions(board), :evening)}</h2>
-        if is_practice {
+        if is_practice_evening {
           <p>"This evening was practice: one of its tickets had already counted."</p>
         }
       } else {
