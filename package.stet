@@ -24,8 +24,13 @@ limits site
   only site/src/minds/hindsight, site/src/rules/evening may use site/src/rules/ride.Ride.opened_chute
   only site/src/panels/review may use site/src/minds/hindsight.look_back
 
-  // Starting a ride can record a loss. The booth warns of that, and a result has none at stake.
-  only site/src/game, site/src/panels/booth, site/src/panels/podium may use site/src/game.start
+  // Starting a ride can record a loss. The booth warns of that, a result has none at stake, and a
+  // link waits at the booth if it would.
+  only site/src/arrival, site/src/panels/booth, site/src/panels/podium may use site/src/game.start
+  only site/src/arrival may use site/src/game.open_saved, site/src/game.start_without_saving
   only site/src/game may use site/src/record.count_leaving, site/src/record.count_finish
+
+  // Only the game says when the next move may be made.
+  only site/src/game may use site/src/pacing.show_last_move, site/src/pacing.skip_to
 
 ui site/

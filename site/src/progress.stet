@@ -3,6 +3,7 @@ import ./minds/turns { play_for_rival, play_for_you }
 import ./rules/board { Board, Move, Start }
 import ./rules/booking { Booking }
 import ./rules/evening { Evening, start_after }
+import ./rules/outcomes
 import ./rules/ride { Ride, View }
 import ./rules/ticket { Ticket, fresh_ride, replay }
 
@@ -54,4 +55,10 @@ pub fn Progress.next_start(self) -> Start? { start_after(@ride) }
 
 pub fn Progress.booking(self) -> Booking {
   Booking { ticket: @evening?.first_ticket else @ticket, is_evening: @evening is not none }
+}
+
+// Whether you're partway through the ride or its evening, be it practice or not.
+pub fn Progress.is_underway(self) -> Bool {
+  outcomes.is_underway(@ride.board)
+    or (@evening is some(evening) and outcomes.is_evening_underway(evening, @ride.board))
 }

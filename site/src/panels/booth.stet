@@ -1,6 +1,7 @@
 // The ticket booth, where you start another ride or an evening.
 import widgets/dialog
 import ../address
+import ../arrival
 import ../game
 import ../rules/booking { Booking }
 import ../rules/evening { Evening }
@@ -9,13 +10,13 @@ import ../rules/ticket { Ticket }
 
 pub view Booth(on.close) {
   // Each control has a var, since the field may hold no ticket. All else goes by `booking`.
-  var typed: Ticket? = game.waiting_link?.ticket else game.random_ticket()
-  var is_evening = game.waiting_link?.is_evening else false
+  var typed: Ticket? = arrival.waiting_link?.ticket else game.random_ticket()
+  var is_evening = arrival.waiting_link?.is_evening else false
   live booking = @typed.map(ticket => Booking { ticket, is_evening: @is_evening })
 
   // If a link opened the booth, Cancel has the focus. That brings the warnings into sight, and a
   // stray Enter costs nothing.
-  live is_by_link = game.waiting_link is not none
+  live is_by_link = arrival.waiting_link is not none
 
   fn climb_on() {
     game.start(@booking else return)
@@ -60,7 +61,7 @@ pub view Booth(on.close) {
           </p>
         }
       }
-      if game.waiting_link is some(link) {
+      if arrival.waiting_link is some(link) {
         kind = if link.is_evening { "an evening from" } else { "a ride on" }
         <p>"You opened a link to {kind} ticket {link.ticket}. Cancel keeps your place."</p>
       }

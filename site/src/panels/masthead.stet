@@ -1,6 +1,6 @@
 // The title, and the buttons that aren't moves.
 import icons { Icon }
-import ../game
+import ../arrival
 import ../options
 import ./booth { Booth }
 import ./help { Help }
@@ -11,7 +11,7 @@ pub view Masthead() {
 
   fn leave_booth() {
     @is_at_booth = false
-    game.forget_link()
+    arrival.forget_link()
   }
 
   <header class="masthead">
@@ -41,5 +41,5 @@ pub view Masthead() {
     </button>
   </header>
   if @shows_help { <Help on.close={@shows_help = false}/> }
-  if @is_at_booth or game.waiting_link is not none { <Booth on.close={leave_booth()}/> }
+  if @is_at_booth or arrival.waiting_link is not none { <Booth on.close={leave_booth()}/> }
 }
