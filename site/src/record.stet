@@ -5,7 +5,7 @@ import ./rules/evening { Evening }
 import ./rules/outcomes {
   Outcome, count_once, has_counted, is_evening_underway, is_spoiled, is_underway,
 }
-import ./rules/prizes { champions }
+import ./rules/prizes { ride_standings }
 import ./rules/ticket { Ticket }
 
 live saved_rides = storage.slot("brass-ring-record", List<Outcome>())
@@ -68,7 +68,7 @@ pub fn count_leaving(progress: Progress) {
 pub fn count_finish(progress: Progress) {
   board = progress.board()
   if not board.is_over() { return }
-  add_ride(progress.ticket, champions(board).has(:you))
+  add_ride(progress.ticket, ride_standings(board).champions().has(:you))
   evening = progress.evening else return
   if evening.is_over(board) and not practice_in(progress).evening {
     add_evening(evening, evening.champions(board).has(:you))

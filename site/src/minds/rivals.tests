@@ -1,6 +1,6 @@
 import random
 import ../rules/board { Start }
-import ../rules/prizes { champions }
+import ../rules/prizes { ride_standings }
 import ../rules/ride { Ride }
 import ../rules/samples { play_all, ride_with_brass_at }
 import ../rules/ticket { Ticket, fresh_ride, play, whims_on }
@@ -56,8 +56,8 @@ test "thinking wins clearly more rides than always taking one ring" {
   set_time_limit(120s)
   var thinking = 0, plodding = 0
   for ticket in 1..=150 {
-    if champions(ride_out(ticket, true).board).has(:you) { thinking += 1 }
-    if champions(ride_out(ticket, false).board).has(:you) { plodding += 1 }
+    if ride_standings(ride_out(ticket, true).board).champions().has(:you) { thinking += 1 }
+    if ride_standings(ride_out(ticket, false).board).champions().has(:you) { plodding += 1 }
   }
 
   expect thinking * 2 > plodding * 3

@@ -3,30 +3,39 @@ import ../game
 import ../record
 import ../rules/board { Board }
 import ../rules/booking { Booking }
-import ../rules/prizes { Prize, Score, champions, place_of, prizes_of, score_of }
+import ../rules/evening { Evening }
+import ../rules/prizes { Prize, prizes_of, ride_standings }
 import ../rules/seating { Rider }
+import ../rules/standings { Score, Standings }
 import ../scene/figures { Portrait }
 import ../scene/toys { Toy }
 import ../words { last_ride_verdict, verdict }
 
-pub view Podium(board: Board) {
-  // After its last ride, the stage is the evening's.
-  live whole_evening = if game.evening is some(evening) and evening.is_last_ride() {
-    some(evening)
-  } else {
-    none
-  }
+// What the stage shows. `last_ride` is a smaller line, under an evening's headline.
+data Billing { headline: Text, last_ride: Text? = none, standings: Standings, shows_prizes: Bool }
 
-  live headline = match @whole_evening {
-    some(evening) => verdict(evening.champions(board), :evening)
-    none => verdict(champions(board), :ride)
+// After its last ride, the stage is the evening's.
+fn billing_for(board: Board, evening: Evening?) -> Billing {
+  ride = ride_standings(board)
+  if evening is some(whole) and whole.is_last_ride() {
+    Billing {
+      headline: verdict(whole.champions(board), :evening),
+      last_ride: last_ride_verdict(ride.champions()),
+      standings: whole.standings(board),
+      shows_prizes: false,
+    }
+  } else {
+    Billing { headline: verdict(ride.champions(), :ride), standings: ride, shows_prizes: true }
   }
+}
+
+pub view Podium(board: Board) {
+  live billing = billing_for(board, game.evening)
+  live standings = @billing.standings
 
   <section class="podium" aria-label="The result">
-    <h2 tabindex="-1" autofocus>{@headline}</h2>
-    if @whole_evening is not none {
-      <p class="last-ride">{last_ride_verdict(champions(board))}</p>
-    }
+    <h2 tabindex="-1" autofocus>{@billing.headline}</h2>
+    if @billing.last_ride is some(line) { <p class="last-ride">{line}</p> }
     if board.brass_left() > 0 {
       <p>"The music stopped with {board.brass_left()} brass still in the chute."</p>
     }
@@ -34,23 +43,13 @@ pub view Podium(board: Board) {
       <p class="practice">"This ride was practice: its ticket had already counted."</p>
     }
     <ol>
-      if @whole_evening is some(evening) {
-        for rider in Rider.all.sorted_by(one => evening.place_of(board, one)) {
-          <Step
-            rider={rider}
-            place={evening.place_of(board, rider)}
-            score={evening.score(board, rider)}
-          />
-        }
-      } else {
-        for rider in Rider.all.sorted_by(one => place_of(board, one)) {
-          <Step
-            rider={rider}
-            place={place_of(board, rider)}
-            score={score_of(board, rider)}
-            prizes={prizes_of(board, rider)}
-          />
-        }
+      for rider in Rider.all.sorted_by(one => @standings.place_of(one)) {
+        <Step
+          rider={rider}
+          place={@standings.place_of(rider)}
+          score={@standings.score(rider)}
+          prizes={if @billing.shows_prizes { prizes_of(board, rider) } else { [] }}
+        />
       }
     </ol>
     <div class="row">
@@ -71,7 +70,7 @@ pub view Podium(board: Board) {
   </section>
 }
 
-view Step(rider: Rider, place: Int, score: Score, prizes: List<Prize> = []) {
+view Step(rider: Rider, place: Int, score: Score, prizes: List<Prize>) {
   <li class="rider-{rider.name}">
     <div class="toys">
       for prize in prizes { <Toy prize={prize}/> }

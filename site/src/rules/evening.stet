@@ -2,9 +2,10 @@
 // and its methods take the board of the ride in play.
 import ./bluffs { bluffers, is_bluff }
 import ./board { Board, Move, Start, most_iron_brought, starting_iron }
-import ./prizes { Score, score_of }
+import ./prizes { score_of }
 import ./ride { Ride }
 import ./seating { Rider }
+import ./standings { Score, Standings }
 import ./ticket { Ticket, fresh_ride, replay }
 
 pub const rides_per_evening = 3
@@ -126,6 +127,27 @@ pub fn Evening.total(self, board: Board, rider: Rider) -> Int {
   @points_of(board, rider).sum()
 }
 
+// By the totals so far, and the iron of the ride in play.
+pub fn Evening.standings(self, board: Board) -> Standings {
+  claim every rider: Rider {
+    result.score(rider).points == @total(board, rider)
+      and result.score(rider).iron == board.iron_of(rider)
+  }
+
+  claim every rider: Rider {
+    result.place_of(rider) == 1 + Rider.all.count(other => @is_ahead(board, other, rider))
+  }
+
+  scores =
+    Rider.all.map(rider => Score { points: @total(board, rider), iron: board.iron_of(rider) })
+  Standings { scores }
+}
+
+spec fn Evening.is_ahead(self, board: Board, rider: Rider, other: Rider) -> Bool {
+  lead = @total(board, rider) - @total(board, other)
+  lead > 0 or (lead == 0 and board.iron_of(rider) > board.iron_of(other))
+}
+
 // Empty until the evening is over.
 pub fn Evening.champions(self, board: Board) -> List<Rider> {
   claim every rider: Rider {
@@ -145,37 +167,15 @@ pub fn Evening.champions(self, board: Board) -> List<Rider> {
   }
 
   if not @is_over(board) { return [] }
-  Rider.all.filter(rider => {
-    score = @score(board, rider)
-    score.points > 0 and not Rider.all.any(other => @score(board, other).beats(score))
-  })
-}
-
-// Counts from 1. Riders who are level on both their total and their iron share a place.
-pub fn Evening.place_of(self, board: Board, rider: Rider) -> Int {
-  claim result == 1 + Rider.all.count(other => @is_ahead(board, other, rider))
-
-  score = @score(board, rider)
-  1 + Rider.all.count(other => @score(board, other).beats(score))
-}
-
-spec fn Evening.is_ahead(self, board: Board, rider: Rider, other: Rider) -> Bool {
-  lead = @total(board, rider) - @total(board, other)
-  lead > 0 or (lead == 0 and board.iron_of(rider) > board.iron_of(other))
+  @standings(board).champions()
 }
 
 // The steps can't contradict the headline: a winner stands above everyone who didn't win, and as
 // high as anyone who did.
 pub proof fn winners_stand_highest(evening: Evening, board: Board, winner: Rider, other: Rider) {
   spec winners = evening.champions(board)
+  spec standings = evening.standings(board)
   claim if winners.has(winner) {
-    evening.place_of(board, winner) == 1
-      and (evening.place_of(board, other) == 1) == winners.has(other)
+    standings.place_of(winner) == 1 and (standings.place_of(other) == 1) == winners.has(other)
   }
-}
-
-pub fn Evening.score(self, board: Board, rider: Rider) -> Score {
-  claim result.points == @total(board, rider) and result.iron == board.iron_of(rider)
-
-  Score { points: @total(board, rider), iron: board.iron_of(rider) }
 }

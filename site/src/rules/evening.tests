@@ -35,7 +35,7 @@ test "the most points win, then the most iron, and riders who are still level sh
   )
   (evening, board) = ride_out(ticket)
   expect Rider.all.map(rider => evening.total(board, rider)) == totals
-  expect Rider.all.map(rider => evening.place_of(board, rider)) == places
+  expect Rider.all.map(rider => evening.standings(board).place_of(rider)) == places
   expect evening.champions(board) == winners
 }
 

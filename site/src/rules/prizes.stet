@@ -1,6 +1,7 @@
 // What brass wins, and who wins the ride.
 import ./board { Board }
 import ./seating { Rider }
+import ./standings { Score, Standings }
 
 // Prizes are won in this order. The later ones are worth more, so a slow start can be made up.
 pub table Prize | label: Str    | points: Int {
@@ -10,8 +11,6 @@ pub table Prize | label: Str    | points: Int {
   goldfish      | "Goldfish"    | 4
   bear          | "Giant bear"  | 5
 }
-
-pub data Score { points: Int, iron: Int }
 
 pub fn prizes_of(board: Board, rider: Rider) -> List<Prize> {
   claim every prize: Prize {
@@ -38,30 +37,18 @@ pub fn score_of(board: Board, rider: Rider) -> Score {
   Score { points: prizes_of(board, rider).sum(prize => prize.points), iron: board.iron_of(rider) }
 }
 
-// Iron only breaks a tie.
-pub fn Score.beats(self, other: Score) -> Bool { (@points, @iron) > (other.points, other.iron) }
-
-// Counts from 1. Riders who are level on both points and iron share a place.
-pub fn place_of(board: Board, rider: Rider) -> Int {
-  claim result == 1 + Rider.all.count(other => is_ahead(board, other, rider))
-
-  spec points = score_of(board, rider).points
-  claim if result == 1 {
-    every other: Rider { score_of(board, other).points <= points }
-  }
-
-  claim result == 1
-    or any other: Rider { other != rider and score_of(board, other).points >= points }
-
-  score = score_of(board, rider)
-  1 + Rider.all.count(other => score_of(board, other).beats(score))
-}
-
-// Nobody wins a ride without winning a prize.
-pub fn champions(board: Board) -> List<Rider> {
+pub fn ride_standings(board: Board) -> Standings {
+  claim every rider: Rider { result.score(rider) == score_of(board, rider) }
   claim every rider: Rider {
-    result.has(rider) == (board.winners.has(rider) and place_of(board, rider) == 1)
+    result.place_of(rider) == 1 + Rider.all.count(other => is_ahead(board, other, rider))
   }
 
-  Rider.all.filter(rider => board.winners.has(rider) and place_of(board, rider) == 1)
+  // Nobody wins a ride without winning a prize.
+  claim every rider: Rider {
+    result.champions().has(rider) == (board.winners.has(rider) and result.place_of(rider) == 1)
+  }
+
+  // Once any prize has been won, whoever is in first place has points.
+  prove if board.winners.first() is some(first) { points_won(board, first) > 0 }
+  Standings { scores: Rider.all.map(rider => score_of(board, rider)) }
 }
