@@ -1,4 +1,5 @@
 // Puts the game into sentences. People count rings and horses from 1.
+import ./minds/certainty { known_metal }
 import ./rules/board { Event, peek_end }
 import ./rules/seating { Rider }
 
@@ -32,9 +33,11 @@ pub fn catches(caught: [Rider]) -> Text {
 
 // Only a certainty is shown as 0% or 100%.
 pub fn percent(chance: F64) -> Text {
-  if chance <= 0.0 { return "0%" }
-  if chance >= 1.0 { return "100%" }
-  "{(chance * 100.0).round().to_int_clamped(1, 99)}%"
+  match known_metal(chance) {
+    some(:iron) => "0%"
+    some(:brass) => "100%"
+    none => "{(chance * 100.0).round().to_int_clamped(1, 99)}%"
+  }
 }
 
 // The rings that a peek shows, if it's made while `front` is the next ring out.

@@ -6,7 +6,8 @@ import ../rules/ride { Ride }
 import ../rules/seating { Rider }
 import ./rivals { a_certain_belief_is_true, beliefs }
 
-// Returns none for a ring that's in any doubt.
+// Returns none for a ring that's in any doubt. The chute, the buttons and every percentage go by
+// this, so `a_ring_is_named_just_when_known` speaks for them all.
 pub fn known_metal(chance: F64) -> Metal? {
   if chance >= 1.0 { return :brass }
   if chance <= 0.0 { return :iron }

@@ -1,4 +1,5 @@
 // The front of the chute, as you know it.
+import ../minds/certainty { known_metal }
 import ../minds/guesses { riders_eyeing }
 import ../rules/board { Board }
 import ../rules/seating { Rider }
@@ -64,7 +65,11 @@ view Slot(board: Board, row: TipRow, depth: Size, chance: F64) {
 // A ring that's in doubt is brass for as much of the way round as it's likely to be brass.
 view Ring(chance: F64) {
   <svg class="ring" viewBox="-30 -30 60 60" aria-hidden="true">
-    if 0.0 < chance < 1.0 {
+    if known_metal(chance) is some(metal) {
+      <circle class={metal.name} r="23"/>
+      <path class="shine" d="M -21 -10 A 23 23 0 0 1 -4 -23"/>
+      <text class="metal" y="4">{metal.name}</text>
+    } else {
       <circle class="unknown" r="23"/>
       <circle
         class="share"
@@ -74,12 +79,6 @@ view Ring(chance: F64) {
         transform="rotate(-90)"
       />
       <text y="5">{percent(chance)}</text>
-    } else {
-      <circle class={if chance > 0.0 { "brass" } else { "iron" }} r="23"/>
-      <path class="shine" d="M -21 -10 A 23 23 0 0 1 -4 -23"/>
-      <text class="metal" y="4">
-        if chance > 0.0 { "brass" } else { "iron" }
-      </text>
     }
   </svg>
 }
