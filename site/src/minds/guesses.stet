@@ -9,6 +9,27 @@ import ./odds { brass_chances }
 // A hint that a deed gives away. It multiplies the odds that one ring is brass.
 data Tell { ring: Int, factor: F64 }
 
+// What each sign in a deed says of one ring. The factors were tuned by simulated play, so only
+// their order has a reason: a rider who has seen brass goes for it, and doesn't leave it to others.
+table Sign           | factor: F64 {
+  swapped_for        | 6.0  // They paid to be in line for it.
+  fumbled_for        | 3.0  // They risked a sure catch to get it too.
+  behind_swapped_for | 1.8  // It's in reach of their new horse, if they take two.
+  hunch              | 1.3  // They swapped for it, but hadn't seen it, or can't be believed.
+  swapped_away_from  | 0.2  // They paid to leave it.
+  risked             | 0.2  // They could have been sure of it, and reached for two.
+  not_reached_for    | 0.2  // They took just the iron in front of it.
+  let_go             | 0.1  // It was theirs for nothing.
+}
+
+// A tell this strong gets its rider a "!" on the chute. It lies above a hunch, or a blind swap and
+// a caught bluffer's would get one, and above a ring that's merely in reach.
+const eager_factor = 2.0
+
+claim every sign: Sign {
+  (sign.factor >= eager_factor) == (sign is :swapped_for | :fumbled_for)
+}
+
 // The chance that each ring in the chute is brass, from the front. `trust` says how much the rider
 // reads into what others do: 0 is nothing, and 1 is about what it's worth.
 pub fn guess(view: View, trust: F64 = 1.0) -> List<F64> {
@@ -38,7 +59,7 @@ pub proof fn a_certain_guess_is_true(ride: Ride, rider: Rider, trust: F64, depth
 // The riders whose deeds have hinted that this ring is brass.
 pub fn riders_eyeing(board: Board, ring: Int) -> List<Rider> {
   hints = board.events.filter(event => {
-    tells(event, board.start.caught).any(tell => tell.ring == ring and tell.factor >= 2.0)
+    tells(event, board.start.caught).any(tell => tell.ring == ring and tell.factor >= eager_factor)
   })
 
   Rider.all.filter(rider => hints.any(event => event.rider == rider))
@@ -66,19 +87,25 @@ fn tells(event: Event, caught: [Rider]) -> List<Tell> {
 
   if event.deed is :swapped(_, _, to)
       and (event.front + to >= event.seen_to or caught.has(event.rider)) {
-    return [Tell { ring: event.front + to, factor: 1.3 }]
+    return [Tell { ring: event.front + to, factor: Sign.hunch.factor }]
   }
 
-  by_depth: List<(Int, F64)> = match event.deed {
-    :swapped(_, from, to) => [(to, 6.0), (to + 1, 1.8), (from, 0.2)]
-    :fumbled => [(0, 0.2), (1, 3.0)]
-    :took([:iron]) => [(1, 0.2)]
-    :let_go => [(0, 0.1)]
+  // A depth counts from the front of the chute. On a trade, each horse is in line for the ring at
+  // its own number.
+  by_depth: List<(Int, Sign)> = match event.deed {
+    :swapped(_, from, to) => [
+      (to, :swapped_for),
+      (to + 1, :behind_swapped_for),
+      (from, :swapped_away_from),
+    ]
+    :fumbled => [(0, :risked), (1, :fumbled_for)]
+    :took([:iron]) => [(1, :not_reached_for)]
+    :let_go => [(0, :let_go)]
     else => []
   }
 
   by_depth
-    .map(((depth, factor)) => Tell { ring: event.front + depth, factor })
+    .map(((depth, sign)) => Tell { ring: event.front + depth, factor: sign.factor })
     .filter(tell => tell.ring < event.seen_to)
 }
 
@@ -91,5 +118,5 @@ pub proof fn only_a_caught_riders_swap_is_doubted(event: Event, caught: [Rider])
   claim identical(tells(event, caught), tells(as_read, []))
 
   // It's too slight a hint to mark a ring as wanted.
-  claim if is_doubted { tells(event, caught).all(tell => tell.factor < 2.0) }
+  claim if is_doubted { tells(event, caught).all(tell => tell.factor < eager_factor) }
 }

@@ -13,6 +13,23 @@ const iron_worth = 0.08
 // A swap tips a rider's hand and may be undone, so it has to gain this much more than its price.
 const cost_of_telling = 0.13
 
+// A swap costs 0.29 in all, between its iron and its telling. A rider in the mood to bluff likes it
+// a little more than that, so they swap for no gain, but won't give up good odds to do it.
+const taste_for_a_bluff = 0.32
+
+// A trade is about the ring that each horse is in line for, and a pass about the two that a rider
+// can take.
+const rings_in_line = 4
+const rings_at_hand = 2
+
+// A whim moves the taste for taking two by up to half of this, either way. That's about as much as
+// the rivals' `daring`, so a close call doesn't always go the same way.
+const daring_spread = 0.04
+
+// A ring's doubt is chance × (1 − chance), which is 0.14 at the opening odds of 1 in 6. So one such
+// ring in reach isn't worth a peek, and two are.
+const doubt_worth_a_peek = 0.15
+
 // `trust` is how much they read into others' deeds, and `curiosity` is how often they buy a peek
 // that would be useful. `daring` is their taste for taking two, and `bluffing` is their taste for
 // swapping for show after a peek. A peek and a bluff on the same turn go by the same whim, so such
@@ -60,7 +77,8 @@ pub fn choose(view: View, luck: Rng) -> Move {
 
   if board.allows(:peek) and wants_peek(outlook) and whims.chance(nature.curiosity) { return :peek }
 
-  is_bluffing = view.peeked.size >= 4 and whims.chance(nature.bluffing)
+  // A bluff needs a rider who has seen every ring in line, so that any swap looks informed.
+  is_bluffing = view.peeked.size >= rings_in_line and whims.chance(nature.bluffing)
   var best: Move = if board.phase() == :trading { :stay } else { :let_go }
   var best_worth = worth(outlook, best)
   for move in [Move.swap(:ahead), Move.swap(:behind), Move.take_one, Move.take_two] {
@@ -69,8 +87,8 @@ pub fn choose(view: View, luck: Rng) -> Move {
 
     if not board.allows(move) { continue }
     liking = match move {
-      :take_two => nature.daring + 0.04 * (whims.float() - 0.5)
-      :swap(_) if is_bluffing => 0.32
+      :take_two => nature.daring + daring_spread * (whims.float() - 0.5)
+      :swap(_) if is_bluffing => taste_for_a_bluff
       else => 0.0
     }
 
@@ -83,10 +101,10 @@ pub fn choose(view: View, luck: Rng) -> Move {
 
 // A peek is worth its price when the rings in reach are in doubt, and it leaves enough for a swap.
 fn wants_peek(outlook: Outlook) -> Bool {
-  in_reach = if outlook.board.phase() == :trading { 4 } else { 2 }
+  in_reach = if outlook.board.phase() == :trading { rings_in_line } else { rings_at_hand }
   doubt =
     outlook.chances[..min(in_reach, outlook.chances.size)].sum(chance => chance * (1.0 - chance))
-  doubt > 0.15 and outlook.board.iron_of(outlook.rider) >= peek_price + swap_price
+  doubt > doubt_worth_a_peek and outlook.board.iron_of(outlook.rider) >= peek_price + swap_price
 }
 
 fn worth(outlook: Outlook, move: Move) -> F64 {
