@@ -7,7 +7,7 @@ import ./record
 import ./rules/board { Move }
 import ./rules/booking { Booking }
 import ./rules/evening { Evening }
-import ./rules/ticket { Ticket }
+import ./rules/ticket { Ticket, highest_ticket }
 import ./save { Saved }
 
 live saved = storage.slot("brass-ring-ride", Saved {}, on.outside_change: follow_other_tab())
@@ -37,7 +37,7 @@ pub live losses_if_left = record.losses_if_left(@current)
 
 pub fn would_be_practice(next: Evening) -> Bool { record.would_be_practice(next, @current) }
 
-pub fn random_ticket() -> Ticket { 1 + Random.below(99_999) }
+pub fn random_ticket() -> Ticket { 1 + Random.below(highest_ticket) }
 
 pub fn make_move(move: Move) {
   if @is_your_turn and @current.board().allows(move) { play_on(move, 0s) }

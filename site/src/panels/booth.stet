@@ -6,7 +6,7 @@ import ../game
 import ../rules/booking { Booking }
 import ../rules/evening { Evening }
 import ../rules/outcomes { is_underway }
-import ../rules/ticket { Ticket }
+import ../rules/ticket { Ticket, highest_ticket }
 
 pub view Booth(on.close) {
   // Each control has a var, since the field may hold no ticket. All else goes by `booking`.
@@ -33,7 +33,7 @@ pub view Booth(on.close) {
     }
   }
 
-  <dialog.Dialog aria-label="Ticket booth" on.close={on.close()}>
+  <dialog.Dialog class="booth" aria-label="Ticket booth" on.close={on.close()}>
     // With no submit button, the form is sent only from its field.
     <form novalidate on.submit={enter_ticket()}>
       <h2>"Ticket booth"</h2>
@@ -47,7 +47,7 @@ pub view Booth(on.close) {
         </button>
       </div>
       <label>
-        "Your next ticket, from 1 to 99999"
+        "Your next ticket, from 1 to {highest_ticket}"
         <input autofocus={not @is_by_link} inputmode="numeric" value={edit @typed}/>
       </label>
       if @booking is some(booking) and booking.is_evening {

@@ -6,7 +6,7 @@ import ./prizes { score_of }
 import ./ride { Ride }
 import ./seating { Rider }
 import ./standings { Score, Standings }
-import ./ticket { Ticket, fresh_ride, replay }
+import ./ticket { Ticket, fresh_ride, highest_ticket, replay }
 
 pub const rides_per_evening = 3
 
@@ -31,7 +31,7 @@ pub fn Evening.tickets(self) -> List<Ticket> {
     result[ride] == if result[ride - 1] == 99_999 { 1 } else { result[ride - 1] + 1 }
   }
 
-  List.filled_by(rides_per_evening, ride => (@first_ticket - 1 + ride) % 99_999 + 1)
+  List.filled_by(rides_per_evening, ride => (@first_ticket - 1 + ride) % highest_ticket + 1)
 }
 
 // The ticket of the ride in play.

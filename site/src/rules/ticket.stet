@@ -6,7 +6,10 @@ import ./chute { Chute }
 import ./ride { Grip, Ride, after }
 import ./seating { Seating }
 
-pub type Ticket = Int where 1 <= it <= 99_999, "Enter a number from 1 to 99999."
+// The claims on evenings and links spell this out as README.md does, so that a slip here shows.
+pub const highest_ticket = 99_999
+
+pub type Ticket = Int where 1 <= it <= highest_ticket, "Enter a number from 1 to 99999."
 
 pub const fumble_chance = 0.5
 
