@@ -1,7 +1,7 @@
 import test_tabs { BrowserTab, css, open_blank_tab, open_tab, role, wait }
 import ./visits {
-  begin_evening, climb_on, counted, evenings_counted, held_ticket, is_inside, journal, on_cards,
-  open_evening, open_ride, ride_plainly, saved_ride, take_turn, whereabouts,
+  begin_evening, climb_on, counted, evenings_counted, finish_scripted, held_ticket, is_inside,
+  journal, on_cards, open_evening, open_ride, saved_ride, take_turn, whereabouts,
 }
 
 with test_tabs
@@ -31,7 +31,7 @@ test "a link opens its evening, ready for the first move" {
   for ride, ticket in [99_999, 1, 2] {
     expect whereabouts(tab) == "Ride {ride + 1} of 3. You hold ticket {ticket}."
     expect journal(tab).is_empty()
-    ride_plainly(tab)
+    finish_scripted(tab)
     if ride < 2 { tab.click("Next ride") }
   }
 
@@ -55,12 +55,12 @@ test "a link gives the same ride as its number does at the booth" {
 
 test "a ride from a link counts, whatever else is in the address" {
   tab = open_ride(11)
-  ride_plainly(tab)
+  finish_scripted(tab)
   expect tab.is_visible("You've won 1 of 1 ride.")
   tab.visit("/?ticket=3&from=mail")
   expect whereabouts(tab) == "Single ride. You hold ticket 3."
   expect riders_by_horse(tab) == ["Otto", "You", "Mabel", "Vesper"]
-  ride_plainly(tab)
+  finish_scripted(tab)
   expect tab.is_visible("You've won 1 of 2 rides.")
 }
 
@@ -116,7 +116,7 @@ test "a reload doesn't open the link again" {
   tab.click("Peek")
   tab.reload()
   expect journal(tab).size == 1 and not tab.is_visible(role(:dialog))
-  ride_plainly(tab)
+  finish_scripted(tab)
   tab.reload()
   expect tab.is_visible("You win the ride!") and counted(tab) == [(11, true)]
 }
@@ -168,7 +168,7 @@ test "Escape forgets a waiting link, and the booth lets you choose something els
 
 test "a link asks between an evening's rides too" {
   tab = open_evening(11)
-  ride_plainly(tab)
+  finish_scripted(tab)
   if each(false, true) { tab.click("Next ride") }
   before = saved_ride(tab)
   tab.visit("/?ticket=3")
@@ -181,7 +181,7 @@ test "a link asks between an evening's rides too" {
 
 test "a link to a ticket that has counted is practice, and the next link asks before leaving it" {
   tab = open_ride(11)
-  ride_plainly(tab)
+  finish_scripted(tab)
   tab.visit("/?evening=11")
   expect tab.has_text(css(".which-ride"), "Practice evening") and journal(tab).is_empty()
   tab.click("Peek")

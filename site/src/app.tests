@@ -1,5 +1,5 @@
 import test_tabs { BoundingBox, css, role, wait }
-import ./visits { is_inside, journal, open_ride, plain_moves, wait_for_your_turn }
+import ./visits { is_inside, journal, open_ride, scripted_passes, wait_for_your_turn }
 
 with test_tabs
 
@@ -44,7 +44,7 @@ test "keys make no moves behind the rules" {
 
 test "Tab and the right arrow reach everything that has a tooltip" {
   set_time_limit(120s)
-  tab = open_ride(3, moves: plain_moves(each(0, 5, 21), :take_one))
+  tab = open_ride(3, moves: scripted_passes(each(0, 5, 21), :take_one))
   with_tip = css("[data-tip]:focus")
   var reached = 0
   tab.focus("New ride")
@@ -68,7 +68,7 @@ test "in any window, whatever the keyboard reaches is in sight, with its tooltip
   // The layout changes at 704 and 1024 pixels, and the page has to scroll in the short windows.
   (width, height, passes) =
     each((390, 800, 0), (320, 480, 5), (703, 400, 0), (704, 400, 5), (1280, 800, 0), (320, 480, 21))
-  tab = open_ride(3, moves: plain_moves(passes, :take_one))
+  tab = open_ride(3, moves: scripted_passes(passes, :take_one))
   tab.resize(width, height)
   window = BoundingBox { x: 0.0, y: 0.0, width: F64(width), height: F64(height) }
   (with_tip, its_row) = (css("[data-tip]:focus"), css(":has(> [data-tip]:focus)"))
@@ -92,7 +92,7 @@ test "in any window, whatever the keyboard reaches is in sight, with its tooltip
 }
 
 test "the ride and its review fit a small phone" {
-  tab = open_ride(3, moves: plain_moves(each(0, 21), :take_one))
+  tab = open_ride(3, moves: scripted_passes(each(0, 21), :take_one))
   tab.resize(340, 700)
   wait(1s)
   expect not tab.overflows_horizontally(css("html"))

@@ -1,8 +1,8 @@
-import test_tabs { css, open_tab, role, wait }
+import test_tabs { css, open_tab, wait }
 import ./rules/board { Move }
 import ./visits {
-  choose_evening, climb_on, held_ticket, journal, on_cards, open_evening, open_ride,
-  play_to_the_end, ride_plainly, saved_ride, set_moves, take_turn, whereabouts,
+  choose_evening, climb_on, finish_scripted, finish_with_real_rivals, held_ticket, journal,
+  on_cards, open_evening, open_ride, saved_ride, set_moves, take_turn, whereabouts,
 }
 
 with test_tabs
@@ -36,7 +36,7 @@ test "each result waits for Next ride, and the last offers another evening" {
     ("Ride 2 of 3. You hold ticket 12.", "9, 9, 9, 9"),
     ("Ride 3 of 3. You hold ticket 13.", "11, 10, 9, 10"),
   ] {
-    ride_plainly(tab)
+    finish_scripted(tab)
     wait(1m)
     tab.reload()
     expect tab.is_visible(css(".podium")) and tab.is_visible(css(".review .truth"))
@@ -47,7 +47,7 @@ test "each result waits for Next ride, and the last offers another evening" {
     }
   }
 
-  ride_plainly(tab)
+  finish_scripted(tab)
   expect not tab.is_visible("Next ride")
   tab.click("Another evening")
   expect tab.is_visible("Ride 1 of 3") and on_cards(tab, "iron") == "4, 4, 4, 4"
@@ -55,7 +55,7 @@ test "each result waits for Next ride, and the last offers another evening" {
 
 test "a later ride can spend the iron that was brought, and is still there after a reload" {
   tab = open_evening(11)
-  ride_plainly(tab)
+  finish_scripted(tab)
   tab.click("Next ride")
 
   // You pay for a peek and two swaps, which 4 iron wouldn't cover.
@@ -68,7 +68,7 @@ test "a later ride can spend the iron that was brought, and is still there after
 test "pressing Next ride twice moves on once, and makes no move" {
   set_time_limit(120s)
   tab = open_evening(11)
-  ride_plainly(tab)
+  finish_scripted(tab)
   tab.resize(each(390, 1280), 800)
   tab.double_click("Next ride")
   expect whereabouts(tab) == "Ride 2 of 3. You hold ticket 12." and journal(tab).is_empty()
@@ -76,12 +76,12 @@ test "pressing Next ride twice moves on once, and makes no move" {
 
 test "Next ride only catches up, in a tab that hasn't heard that another has moved on" {
   tab = open_evening(11)
-  ride_plainly(tab)
+  finish_scripted(tab)
   between_rides = saved_ride(tab)
   tab.click("Next ride")
   tab.click("Peek")
   has_finished = each(false, true)
-  if has_finished { ride_plainly(tab) }
+  if has_finished { finish_scripted(tab) }
   (further_on, lines) = (saved_ride(tab), journal(tab))
 
   tab.store(:local, "brass-ring-ride", between_rides)
@@ -96,14 +96,14 @@ test "an evening goes on when nothing can be saved" {
   tab = open_evening(5)
   tab.click("Quick")
   tab.set_storage_full(true)
-  play_to_the_end(tab)
+  finish_with_real_rivals(tab)
   tab.click("Next ride")
   expect whereabouts(tab) == "Ride 2 of 3. You hold ticket 6."
 }
 
 test "an evening whose save breaks the rules begins afresh" {
   tab = open_evening(11)
-  ride_plainly(tab)
+  finish_scripted(tab)
   tab.click("Next ride")
   tab.click("Peek")
   (sound, damaged) = each(

@@ -1,4 +1,4 @@
-import test_tabs { css, wait }
+import test_tabs { wait }
 import ./visits { climb_on, open_ride, take_turn }
 
 with test_tabs

@@ -1,16 +1,17 @@
 import random
 import test_tabs { BrowserTab, becomes_true, css, open_blank_tab, open_tab, role, wait }
 import ./rules/board { Move }
-import ./rules/samples { plain_ride }
+import ./rules/samples { scripted_ride }
 import ./visits {
-  begin_evening, choose_evening, climb_on, counted, evenings_counted, journal, open_evening,
-  open_ride, plain_moves, play_to_the_end, ride_evening, ride_plainly, saved_ride, set_moves,
+  begin_evening, choose_evening, climb_on, counted, evenings_counted, finish_scripted,
+  finish_scripted_evening, finish_with_real_rivals, journal, open_evening, open_ride, saved_ride,
+  scripted_passes, set_moves,
 }
 
 with test_tabs
 
 // On ticket 11, this brings you to your pass at ring 29, which is the last brass.
-fn up_to_ring_29() -> List<Move> { plain_moves(28, :take_one) + List.filled(4, Move.stay) }
+fn up_to_ring_29() -> List<Move> { scripted_passes(28, :take_one) + List.filled(4, Move.stay) }
 
 fn booth_warns(tab: BrowserTab) -> Bool {
   tab.click("New ride")
@@ -82,7 +83,7 @@ test "a saved ride that's damaged or can't be read costs nothing" {
 }
 
 test "a booth that's open stops warning when a rival ends the ride" {
-  tab = open_ride(5, moves: plain_moves(18, :take_one))
+  tab = open_ride(5, moves: scripted_passes(18, :take_one))
   tab.click("New ride")
   expect tab.has_text(role(:dialog), "will count as a loss")
   expect becomes_true(60s, () => tab.is_visible(css(".podium")))
@@ -120,13 +121,13 @@ test "a ticket that you left is practice when you finish it, and the next one is
   tab = open_ride(11, moves: up_to_ring_29())
   tab.click("Quick")
   climb_on(tab, 11)
-  play_to_the_end(tab)
+  finish_with_real_rivals(tab)
   expect result_in(tab) == (true, "You've won 0 of 1 ride.")
   tab.reload()
   expect result_in(tab) == (true, "You've won 0 of 1 ride.")
   expect result_in(open_tab("/")) == (true, "You've won 0 of 1 ride.")
 
-  next = open_ride(5, moves: plain_moves(18, :take_one))
+  next = open_ride(5, moves: scripted_passes(18, :take_one))
   expect result_in(next) == (false, "You've won 0 of 2 rides.")
   expect result_in(tab) == (false, "You've won 0 of 2 rides.")
 }
@@ -135,7 +136,10 @@ test "an older save keeps its record, and is practice only if it had yet to be f
   is_finished = each(true, false)
   earlier = `[{"ticket":900,"is_win":true},{"ticket":11,"is_win":false}]`
   open_blank_tab().store(:local, "brass-ring-record", earlier)
-  tab = open_ride(11, moves: if is_finished { plain_moves(29, :take_one) } else { up_to_ring_29() })
+  tab = open_ride(
+    11,
+    moves: if is_finished { scripted_passes(29, :take_one) } else { up_to_ring_29() },
+  )
   if not is_finished { tab.click("Take one") }
   expect result_in(tab) == (not is_finished, "You've won 1 of 2 rides.")
   tab.reload()
@@ -146,12 +150,12 @@ test "an older save keeps its record, and is practice only if it had yet to be f
 test "a record that can't be read starts again from nothing" {
   open_blank_tab().store(:local, "brass-ring-record", "nonsense")
   tab = open_ride(11)
-  ride_plainly(tab)
+  finish_scripted(tab)
   expect result_in(tab) == (false, "You've won 1 of 1 ride.")
 }
 
 test "a ride that ends in three tabs counts once, and none calls it practice" {
-  tabs = [open_ride(5, moves: plain_moves(18, :take_one)), open_tab("/"), open_tab("/")]
+  tabs = [open_ride(5, moves: scripted_passes(18, :take_one)), open_tab("/"), open_tab("/")]
   for tab in tabs { expect result_in(tab) == (false, "You've won 0 of 1 ride.") }
   tabs[0].reload()
   expect result_in(tabs[0]) == (false, "You've won 0 of 1 ride.")
@@ -210,7 +214,7 @@ test "the record and the booth agree with a plain list" {
         tab.close()
         tab = open_ride(
           ticket,
-          moves: if is_win { up_to_ring_29() } else { plain_moves(18, :take_one) },
+          moves: if is_win { up_to_ring_29() } else { scripted_passes(18, :take_one) },
         )
         if is_win { tab.click("Take one") }
         expect result_in(tab).0 == first_results.has(ticket)
@@ -248,10 +252,10 @@ fn calls_evening_practice(tab: BrowserTab) -> Bool {
 test "an evening has its own line in the record, where a shared win is a win" {
   set_time_limit(120s)
   tab = open_evening(11)
-  ride_evening(tab)
+  finish_scripted_evening(tab)
   expect tab.texts(css(".record")) == ["You've won 1 of 3 rides.", "You've won 0 of 1 evening."]
   begin_evening(tab, 22)
-  ride_evening(tab)
+  finish_scripted_evening(tab)
   for _ in 0..2 {
     expect tab.texts(css(".record")) == ["You've won 1 of 6 rides.", "You've won 1 of 2 evenings."]
     expect not calls_evening_practice(tab) and losses_warned_of(tab) == (false, false)
@@ -262,7 +266,7 @@ test "an evening has its own line in the record, where a shared win is a win" {
 test "an evening on a ticket that has counted is practice, and costs nothing to leave" {
   set_time_limit(120s)
   tab = open_evening(99_999)
-  ride_evening(tab)
+  finish_scripted_evening(tab)
   before = (counted(tab), evenings_counted(tab))
   expect before.0.map(outcome => outcome.0) == [99_999, 1, 2] and before.1 == [(99_999, false)]
   expect [99_996, 99_997, 2, 3].map(ticket => booth_says_practice(tab, ticket))
@@ -278,7 +282,7 @@ test "an evening on a ticket that has counted is practice, and costs nothing to 
 test "leaving between rides loses the evening, and leaving a ride loses both" {
   tab = open_evening(11)
   expect losses_warned_of(tab) == (false, false)
-  ride_plainly(tab)
+  finish_scripted(tab)
   presses = each(0..3)
   for button in ["Next ride", "Stay put"][..presses] { tab.click(button) }
   has_moved = presses == 2
@@ -295,7 +299,7 @@ test "the same evening afresh is free before your first move, and then a loss an
   tab.click("Peek")
   expect losses_warned_of(tab) == (true, true) and booth_says_practice(tab, 11)
   begin_evening(tab, 11)
-  ride_evening(tab)
+  finish_scripted_evening(tab)
   expect calls_evening_practice(tab) and evenings_counted(tab) == [(11, false)]
 }
 
@@ -308,7 +312,7 @@ test "the ride that you leave can make an evening practice, though its other rid
   expect tab.has_text(role(:dialog), "will be practice")
   tab.click("Climb on")
   for ride in 1..=3 {
-    ride_plainly(tab)
+    finish_scripted(tab)
     for _ in 0..2 {
       expect result_in(tab).0 == (ride == 2) and calls_evening_practice(tab) == (ride == 3)
       tab.reload()
@@ -323,7 +327,7 @@ test "the ride that you leave can make an evening practice, though its other rid
 
 test "a damaged evening costs nothing, and can't count on a ticket that it had finished" {
   tab = open_evening(11)
-  ride_plainly(tab)
+  finish_scripted(tab)
   tab.click("Next ride")
   tab.click("Peek")
   damage = each(`"take_two"`, `"dance"`)
@@ -346,7 +350,7 @@ test "an old save that's put back can't count an evening on a ticket that has co
   tab.click("Peek")
   climb_on(tab, 3)
   tab.store(:local, "brass-ring-ride", unspoiled)
-  ride_evening(tab)
+  finish_scripted_evening(tab)
   expect calls_evening_practice(tab) and evenings_counted(tab).is_empty()
 }
 
@@ -366,11 +370,11 @@ test "an evening that's saved as practice stays so, though its ride still counts
 test "an evening that ends in three tabs counts once, and none calls it practice" {
   first = open_evening(22)
   for _ in 0..2 {
-    ride_plainly(first)
+    finish_scripted(first)
     first.click("Next ride")
   }
 
-  moves = plain_ride(24)
+  moves = scripted_ride(24)
   set_moves(first, moves[..moves.size - 1])
   first.close()
   for tab in [open_tab("/"), open_tab("/"), open_tab("/")] {
@@ -424,7 +428,7 @@ test "evenings, the record and the booth agree with a plain list" {
         has_moved = true
       }
       :finish => {
-        ride_plainly(tab)
+        finish_scripted(tab)
         expect result_in(tab).0 == tickets.has(ticket)
         (has_moved, is_over) = (true, true)
         if not tickets.has(ticket) { tickets.push(ticket) }

@@ -8,7 +8,7 @@ import json
 import test_tabs { BoundingBox, BrowserTab, becomes_true, css, open_blank_tab }
 import ./rules/board { Move }
 import ./rules/outcomes { Outcome }
-import ./rules/samples { plain_ride }
+import ./rules/samples { scripted_ride }
 import ./rules/ticket { Ticket }
 
 // Opens the page on a saved ride. `moves` has everyone's moves so far, so a test can set the scene.
@@ -29,7 +29,7 @@ pub fn take_turn(tab: BrowserTab, button: Str) {
   wait_for_your_turn(tab)
 }
 
-pub fn play_to_the_end(tab: BrowserTab) {
+pub fn finish_with_real_rivals(tab: BrowserTab) {
   loop {
     expect becomes_true(60s, () => tab.is_visible(css(".controls.ready, .podium")))
     if tab.is_visible(css(".podium")) { return }
@@ -81,19 +81,19 @@ pub fn set_moves(tab: BrowserTab, moves: List<Move>) {
 }
 
 // Rides the ticket in play to its result. After `opening`, everyone stays put and takes one.
-pub fn ride_plainly(tab: BrowserTab, opening: List<Move> = []) {
-  moves = plain_ride(json.parse(saved_ride(tab)).at("ticket").decode<Ticket>(), opening: opening)
+pub fn finish_scripted(tab: BrowserTab, opening: List<Move> = []) {
+  moves = scripted_ride(json.parse(saved_ride(tab)).at("ticket").decode<Ticket>(), opening: opening)
 
   // The page makes the last move, so that the ride counts. But a rival may not make a plain one.
   set_moves(tab, moves[..moves.size - 1])
-  play_to_the_end(tab)
+  finish_with_real_rivals(tab)
   set_moves(tab, moves)
 }
 
 // Rides plainly from the start of an evening to its last result.
-pub fn ride_evening(tab: BrowserTab) {
+pub fn finish_scripted_evening(tab: BrowserTab) {
   for ride in 1..=3 {
-    ride_plainly(tab)
+    finish_scripted(tab)
     if ride < 3 { tab.click("Next ride") }
   }
 }
@@ -107,7 +107,7 @@ pub fn on_cards(tab: BrowserTab, figure: Str) -> Text {
 pub fn journal(tab: BrowserTab) -> List<Text> { tab.texts(css(".journal li span")).reversed() }
 
 // Everyone stays put, and makes the same move on each pass.
-pub fn plain_moves(passes: Int, move: Move) -> List<Move> {
+pub fn scripted_passes(passes: Int, move: Move) -> List<Move> {
   var moves = List<Move>()
   for pass in 0..passes {
     if pass % 4 == 0 { moves.grow_by(4, :stay) }

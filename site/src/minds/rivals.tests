@@ -8,7 +8,7 @@ import ./hindsight { look_back }
 
 fn next_move(ride: Ride) -> Move { choose(ride.view_for(ride.board.mover()), random.new(1)) }
 
-fn ride_out(ticket: Ticket, you_think: Bool) -> Ride {
+fn ride_with_real_rivals(ticket: Ticket, you_think: Bool) -> Ride {
   var ride = fresh_ride(ticket)
   while not ride.board.is_over() {
     mover = ride.board.mover()
@@ -56,8 +56,13 @@ test "thinking wins clearly more rides than always taking one ring" {
   set_time_limit(120s)
   var thinking = 0, plodding = 0
   for ticket in 1..=150 {
-    if ride_standings(ride_out(ticket, true).board).champions().has(:you) { thinking += 1 }
-    if ride_standings(ride_out(ticket, false).board).champions().has(:you) { plodding += 1 }
+    if ride_standings(ride_with_real_rivals(ticket, true).board).champions().has(:you) {
+      thinking += 1
+    }
+
+    if ride_standings(ride_with_real_rivals(ticket, false).board).champions().has(:you) {
+      plodding += 1
+    }
   }
 
   expect thinking * 2 > plodding * 3
@@ -113,7 +118,7 @@ test "Mabel always peeks, Otto seldom does, and only Vesper swaps when she has s
 test "Otto nearly always risks two rings unseen, and Mabel mostly doesn't" {
   var passes = [0; 4], reaches = [0; 4]
   for ticket in 1..=60 {
-    for event in ride_out(ticket, true).board.events {
+    for event in ride_with_real_rivals(ticket, true).board.events {
       if event.phase != :passing or event.deed is :peeked or event.seen_to > event.front {
         continue
       }

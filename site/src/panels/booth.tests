@@ -1,8 +1,8 @@
 import random
 import test_tabs { BrowserTab, css, open_tab, role, wait }
 import ../visits {
-  climb_on, counted, evenings_counted, is_inside, journal, on_cards, open_evening, open_ride,
-  ride_plainly, whereabouts,
+  climb_on, counted, evenings_counted, finish_scripted, is_inside, journal, on_cards, open_evening,
+  open_ride, whereabouts,
 }
 
 with test_tabs
@@ -107,7 +107,7 @@ fn put_at_stake(tab: BrowserTab, stake: Stake) -> Int {
   }
 
   tab.visit(if stake == :ride { "/?ticket=11" } else { "/?evening=11" })
-  if stake == :evening { ride_plainly(tab) } else { tab.click("Peek") }
+  if stake == :evening { finish_scripted(tab) } else { tab.click("Peek") }
   if stake == :both { 2 } else { 1 }
 }
 
@@ -166,7 +166,7 @@ test "the link is for the ride that you're on, whatever is typed in the booth" {
 
 test "an evening's link goes by its first ticket, and a friend starts it from the beginning" {
   tab = open_evening(11)
-  ride_plainly(tab)
+  finish_scripted(tab)
   tab.click("Next ride")
   tab.click("New ride")
   link = copy_link(tab)

@@ -1,6 +1,6 @@
 import test_tabs { becomes_true, css, wait }
 import ../rules/board { Move }
-import ../visits { journal, open_ride, plain_moves, take_turn, wait_for_your_turn }
+import ../visits { journal, open_ride, scripted_passes, take_turn, wait_for_your_turn }
 
 with test_tabs
 
@@ -64,8 +64,8 @@ test "after any move, the buttons rest for as long as a double click can take" {
   set_time_limit(120s)
 
   // The next turn is yours too, whether you trade last for horse 1, or pass last and trade first.
-  last_trade = plain_moves(4, :let_go) + List.filled(3, Move.stay)
-  last_pass = [Move.swap(:ahead)][..] + plain_moves(15, :let_go)[1..]
+  last_trade = scripted_passes(4, :let_go) + List.filled(3, Move.stay)
+  last_pass = [Move.swap(:ahead)][..] + scripted_passes(15, :let_go)[1..]
   (ticket, moves, button) = each(
     (11, last_trade, "Peek"),
     (11, last_trade, "Stay put"),
@@ -86,7 +86,7 @@ test "after any move, the buttons rest for as long as a double click can take" {
 
 test "on a later lap, the trades count from the front of the chute" {
   // Four rings have gone, which leaves 4 brass among 26.
-  tab = open_ride(11, moves: plain_moves(4, :take_one) + [:stay, :stay, :stay])
+  tab = open_ride(11, moves: scripted_passes(4, :take_one) + [:stay, :stay, :stay])
   expect tab.texts(css(".move small")) == [
     "Pay 2 iron to see up to ring 10, then choose.",
     "Pay 2 iron for horse 4, in line for ring 8: 15% brass.",
@@ -96,13 +96,13 @@ test "on a later lap, the trades count from the front of the chute" {
 }
 
 test "near the end of the chute, a horse may have no ring in line" {
-  tab = open_ride(11, moves: plain_moves(28, :take_one) + [:stay])
+  tab = open_ride(11, moves: scripted_passes(28, :take_one) + [:stay])
   expect tab.texts(css(".move"))[1]
     == "Swap with Vesper Pay 2 iron for horse 4, with no ring in line."
 }
 
 test "the last ring can't be taken as two" {
-  tab = open_ride(172, moves: plain_moves(29, :take_one))
+  tab = open_ride(172, moves: scripted_passes(29, :take_one))
   expect tab.texts(css(".move"))[2] == "Take two Only one ring is left."
   before = journal(tab)
   tab.press("2")
@@ -110,7 +110,7 @@ test "the last ring can't be taken as two" {
 }
 
 test "the count alone can settle a ring, so that a peek at it is only a bluff" {
-  tab = open_ride(172, moves: plain_moves(29, :take_one))
+  tab = open_ride(172, moves: scripted_passes(29, :take_one))
   expect tab.texts(css(".move small"))[..2] == [
     "You know ring 30. Costs 2 iron, and only good for a bluff.",
     "A sure catch, and it's brass.",
@@ -118,7 +118,7 @@ test "the count alone can settle a ring, so that a peek at it is only a bluff" {
 }
 
 test "one brass in two rings is still in doubt" {
-  tab = open_ride(11, moves: plain_moves(28, :take_one) + List.filled(4, Move.stay))
+  tab = open_ride(11, moves: scripted_passes(28, :take_one) + List.filled(4, Move.stay))
   expect tab.texts(css(".move small"))[..3] == [
     "Pay 2 iron to see up to ring 30, then choose.",
     "A sure catch, and 50% brass.",
@@ -127,13 +127,16 @@ test "one brass in two rings is still in doubt" {
 }
 
 test "once you've seen the last brass, a peek warns you, but is still sold" {
-  before = open_ride(3, moves: plain_moves(16, :take_one))
+  before = open_ride(3, moves: scripted_passes(16, :take_one))
   expect before.texts(css(".move small"))[0] == "Pay 2 iron to see up to ring 22, then choose."
   before.click("Peek")
   expect before.texts(css("[data-ring='21'] .ring text")) == ["brass"]
   before.close()
 
-  tab = open_ride(3, moves: plain_moves(16, :take_one) + [:peek] + plain_moves(1, :take_one))
+  tab = open_ride(
+    3,
+    moves: scripted_passes(16, :take_one) + [:peek] + scripted_passes(1, :take_one),
+  )
   expect tab.is_visible("Your pass. You have 6 iron. Ring 18 is in reach.")
   expect tab.texts(css(".move small"))[..2] == [
     "You know rings 18–23. Costs 2 iron, and only good for a bluff.",
@@ -149,7 +152,7 @@ test "once you've seen the last brass, a peek warns you, but is still sold" {
 test "what a rival has seen names no ring on your buttons, and warns of no peek" {
   // Otto sees that ring 21 is the last brass, and then takes ring 17.
   lap: List<Move> = [:stay, :stay, :peek, :stay, :stay, :take_one]
-  tab = open_ride(3, moves: plain_moves(16, :take_one) + lap)
+  tab = open_ride(3, moves: scripted_passes(16, :take_one) + lap)
   expect journal(tab).has("Otto peeked at rings 17–22.")
   outlooks = tab.texts(css(".move small"))
   expect outlooks[0] == "Pay 2 iron to see up to ring 23, then choose."

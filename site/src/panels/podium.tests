@@ -1,15 +1,15 @@
 import test_tabs { BrowserTab, css, wait }
 import ../rules/board { Move }
 import ../visits {
-  is_inside, journal, set_moves, open_evening, open_ride, plain_moves, play_to_the_end,
-  ride_evening, ride_plainly,
+  finish_scripted, finish_scripted_evening, finish_with_real_rivals, is_inside, journal,
+  open_evening, open_ride, scripted_passes, set_moves,
 }
 
 with test_tabs
 
 test "the podium ranks the riders by their prizes" {
   // Rings 2 and 10 go to Vesper, 19 to Otto, 8 to Mabel and 1 to you.
-  tab = open_ride(5, moves: plain_moves(19, :take_one))
+  tab = open_ride(5, moves: scripted_passes(19, :take_one))
   expect tab.texts(css(".podium h2")) == ["Vesper wins the ride"]
   expect tab.texts(css(".step strong")) == ["Vesper", "Otto", "Mabel", "You"]
   expect tab.texts(css(".step span")) == ["7 points", "5 points", "3 points", "2 points"]
@@ -19,7 +19,7 @@ test "the podium ranks the riders by their prizes" {
 }
 
 test "the music stops on a ride where nobody reaches" {
-  tab = open_ride(5, moves: plain_moves(48, :let_go))
+  tab = open_ride(5, moves: scripted_passes(48, :let_go))
   expect tab.is_visible("Nobody won a thing")
   expect tab.is_visible("The music stopped with 5 brass still in the chute.")
 }
@@ -28,33 +28,33 @@ test "a ticket counts once in your record, however often you ride it" {
   set_time_limit(120s)
 
   // You have ring 21 already, and ring 29 is the last brass.
-  tab = open_ride(11, moves: plain_moves(28, :take_one) + List.filled(4, Move.stay))
-  play_to_the_end(tab)
+  tab = open_ride(11, moves: scripted_passes(28, :take_one) + List.filled(4, Move.stay))
+  finish_with_real_rivals(tab)
   expect tab.is_visible("You win the ride!") and tab.is_visible("You've won 1 of 1 ride.")
   tab.reload()
   tab.click("New ride")
   tab.type(css("dialog input"), "11")
   tab.click("Climb on")
-  play_to_the_end(tab)
+  finish_with_real_rivals(tab)
   expect tab.is_visible("You've won 1 of 1 ride.")
   expect tab.is_visible("This ride was practice: its ticket had already counted.")
 }
 
 test "a ride that a rival ends is recorded too" {
-  tab = open_ride(5, moves: plain_moves(18, :take_one))
-  play_to_the_end(tab)
+  tab = open_ride(5, moves: scripted_passes(18, :take_one))
+  finish_with_real_rivals(tab)
   expect tab.is_visible("You've won 0 of 1 ride.")
 }
 
 test "a shared win counts as a win, beside the other tickets in your record" {
   // Ring 30 is the last brass, and it brings you level with Mabel on both points and iron.
-  tab = open_ride(172, moves: plain_moves(29, :take_one))
+  tab = open_ride(172, moves: scripted_passes(29, :take_one))
   tab.store(
     :local,
     "brass-ring-record",
     `[{"ticket":5,"is_win":false},{"ticket":900,"is_win":true}]`,
   )
-  play_to_the_end(tab)
+  finish_with_real_rivals(tab)
   expect tab.is_visible("You and Mabel share the win")
     and tab.is_visible("You've won 2 of 3 rides.")
 }
@@ -73,7 +73,7 @@ fn steps(tab: BrowserTab) -> List<(Text, Int)> {
 
 test "riders who are level in a ride stand equally high, and the next stands two levels lower" {
   tab = open_ride(11)
-  ride_plainly(tab)
+  finish_scripted(tab)
   expect steps(tab) == [
     ("You 9 points 10 iron", 8),
     ("Mabel 3 points 10 iron", 7),
@@ -88,13 +88,13 @@ test "the last result gives the stage to the evening, and the earlier ones don't
   for (headline, points) in [
     ("You win the ride!", "9 points"), ("Otto wins the ride", "13 points"),
   ] {
-    ride_plainly(tab)
+    finish_scripted(tab)
     expect tab.texts(css(".podium h2")) == [headline] and tab.texts(css(".step span"))[0] == points
     expect tab.count(css(".podium .toy")) == 5 and tab.count(css(".last-ride")) == 0
     tab.click("Next ride")
   }
 
-  ride_plainly(tab)
+  finish_scripted(tab)
   for _ in 0..2 {
     expect tab.texts(css(".podium h2")) == ["Otto wins the evening"]
     expect tab.texts(css(".last-ride")) == ["Mabel wins the ride"]
@@ -112,7 +112,7 @@ test "the last result gives the stage to the evening, and the earlier ones don't
 test "riders who share the evening stand equally high" {
   set_time_limit(120s)
   tab = open_evening(22)
-  ride_evening(tab)
+  finish_scripted_evening(tab)
   expect tab.texts(css(".podium h2")) == ["You and Vesper share the evening"]
   expect tab.texts(css(".last-ride")) == ["Vesper wins the ride"]
   expect steps(tab) == [
@@ -126,7 +126,7 @@ test "riders who share the evening stand equally high" {
 test "an evening where nobody reaches has no winner, and four level steps" {
   tab = open_evening(11)
   for ride in 1..=3 {
-    set_moves(tab, plain_moves(48, :let_go))
+    set_moves(tab, scripted_passes(48, :let_go))
     if ride < 3 { tab.click("Next ride") }
   }
 
@@ -150,15 +150,15 @@ test "the fullest last result fits the stage" {
   // Nobody reaches in the third ride, which is practice, and the record has both of its lines.
   tab = open_evening(22)
   for _ in 0..2 {
-    ride_plainly(tab)
+    finish_scripted(tab)
     tab.click("Next ride")
   }
 
   tab.store(:local, "brass-ring-evenings", `[{"ticket":900,"is_win":true}]`)
   tab.store(:local, "brass-ring-record", `[{"ticket":24,"is_win":false}]`)
-  set_moves(tab, plain_moves(47, :let_go))
-  play_to_the_end(tab)
-  set_moves(tab, plain_moves(48, :let_go))
+  set_moves(tab, scripted_passes(47, :let_go))
+  finish_with_real_rivals(tab)
+  set_moves(tab, scripted_passes(48, :let_go))
   expect tab.texts(css(".podium > p")) == [
     "Nobody won a thing in this ride",
     "The music stopped with 5 brass still in the chute.",

@@ -1,12 +1,14 @@
 import test_tabs { BrowserTab, css, open_tab, role, wait }
 import ../rules/board { Move }
-import ../visits { journal, open_evening, open_ride, plain_moves, play_to_the_end, ride_plainly }
+import ../visits {
+  finish_scripted, finish_with_real_rivals, journal, open_evening, open_ride, scripted_passes,
+}
 
 with test_tabs
 
 // After your first trade, everyone takes one ring at a time until the last brass, which is ring 21.
 fn review_after(trade: List<Move>) -> BrowserTab {
-  open_ride(3, moves: trade + plain_moves(21, :take_one)[1..])
+  open_ride(3, moves: trade + scripted_passes(21, :take_one)[1..])
 }
 
 fn bar(tab: BrowserTab, rider: Str, place: Int) -> Text? {
@@ -50,7 +52,7 @@ test "a rival's swap for a ring that had to be brass isn't called a guess" {
   set_time_limit(120s)
   tab = open_tab("/?ticket=38")
   tab.set_frame_rate(2)
-  play_to_the_end(tab)
+  finish_with_real_rivals(tab)
   end = journal(tab).size
   expect caption_at(tab, end - 4)
     == "Lap 9: Mabel swapped with you, for horse 1. The count had shown that ring 29 was brass."
@@ -61,24 +63,26 @@ test "a rival's swap for a ring that had to be brass isn't called a guess" {
   }
 }
 
-test "nor is your swap for a ring that had to be iron, and it isn't a bluff" {
+test "your swap for a ring that had to be iron isn't called a guess or a bluff" {
   (swap, words) = each(
     (Move.swap(:behind), "Mabel, for horse 3. The count had shown that ring 23 was iron."),
     (Move.swap(:ahead), "Otto, for horse 1. You had seen that ring 21 was brass."),
   )
 
   // You trade first on lap 5, and last on lap 6.
-  opening =
-    plain_moves(16, :take_one) + [:peek] + plain_moves(4, :take_one) + [:stay, :stay, :stay, swap]
+  opening = scripted_passes(16, :take_one)
+    + [:peek]
+    + scripted_passes(4, :take_one)
+    + [:stay, :stay, :stay, swap]
   tab = open_evening(3)
-  ride_plainly(tab, opening: opening)
+  finish_scripted(tab, opening: opening)
   expect caption_at(tab, opening.size) == "Lap 6: You swapped with {words}"
   expect tab.has_text(css(".scorecard"), "Nobody bluffed in this ride.")
 }
 
 test "a swap for a ring that was in doubt is still a guess" {
   tab = open_ride(11)
-  ride_plainly(tab, opening: [:swap(:behind)])
+  finish_scripted(tab, opening: [:swap(:behind)])
   expect caption_at(tab, 1)
     == "Lap 1: You swapped with Mabel, for horse 2. That was a guess, with ring 2 unseen."
 }

@@ -1,5 +1,5 @@
 import test_tabs { css }
-import ../visits { open_ride, plain_moves }
+import ../visits { open_ride, scripted_passes }
 
 with test_tabs
 
@@ -22,7 +22,7 @@ test "the queue and the shelf show what each rider has paid and won" {
 }
 
 test "the queue is in the order of the horses, and marks whose turn it is" {
-  tab = open_ride(3, moves: plain_moves(5, :take_one))
+  tab = open_ride(3, moves: scripted_passes(5, :take_one))
   for horse, rider in ["otto", "you", "mabel", "vesper"] {
     expect tab.attribute(css(".queue > .rider-{rider}"), "style") == "top: {25 * horse}%;"
   }

@@ -1,5 +1,5 @@
 import test_tabs { css, wait }
-import ../visits { journal, open_ride, plain_moves, take_turn, wait_for_your_turn }
+import ../visits { journal, open_ride, scripted_passes, take_turn, wait_for_your_turn }
 
 with test_tabs
 
@@ -15,7 +15,7 @@ test "your peek shows six rings, and the count sets the odds of the rest" {
 }
 
 test "the rings that the count has settled are named too, but have no dot" {
-  tab = open_ride(3, moves: plain_moves(16, :take_one))
+  tab = open_ride(3, moves: scripted_passes(16, :take_one))
   tab.click("Peek")
   expect tab.texts(css(".watchers span")) == List.filled_by(10, depth => "{17 + depth}")
   for ring in 17..=26 {
@@ -65,7 +65,7 @@ test "nothing of a rival's peek shows while it's acted out, or afterward" {
 }
 
 test "your keys still work once the ring that had the focus has been taken" {
-  tab = open_ride(3, moves: plain_moves(1, :take_one))
+  tab = open_ride(3, moves: scripted_passes(1, :take_one))
   tab.press_in(css("[data-ring='2']"), "1")
   wait_for_your_turn(tab)
   tab.press("s")
@@ -73,7 +73,7 @@ test "your keys still work once the ring that had the focus has been taken" {
 }
 
 test "on a later lap, the marks are on the rings that were seen and wanted" {
-  tab = open_ride(11, moves: plain_moves(4, :take_one) + [:peek, :swap(:behind), :stay, :stay])
+  tab = open_ride(11, moves: scripted_passes(4, :take_one) + [:peek, :swap(:behind), :stay, :stay])
   expect tab.count(css(".watchers .dot")) == 6 and tab.count(css("[data-ring='10'] .dot")) == 1
   expect tab.count(css(".slot .tell")) == 1 and tab.count(css("[data-ring='7'] .tell")) == 1
 }

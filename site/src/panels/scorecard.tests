@@ -1,7 +1,9 @@
 import test_tabs { BrowserTab, css, wait }
 import ../rules/board { Move }
-import ../rules/samples { plain_ride }
-import ../visits { on_cards, open_evening, open_ride, ride_evening, ride_plainly, set_moves }
+import ../rules/samples { scripted_ride }
+import ../visits {
+  finish_scripted, finish_scripted_evening, on_cards, open_evening, open_ride, set_moves,
+}
 
 with test_tabs
 
@@ -17,7 +19,7 @@ fn caught_on_cards(tab: BrowserTab) -> List<Text> {
 
 fn last_result(ticket: Int) -> BrowserTab {
   tab = open_evening(ticket)
-  ride_evening(tab)
+  finish_scripted_evening(tab)
   tab
 }
 
@@ -25,7 +27,7 @@ test "each result has the points so far and the next ride's iron, and iron break
   set_time_limit(120s)
   tab = open_evening(11)
   reloads = each(false, true)
-  ride_plainly(tab)
+  finish_scripted(tab)
   if reloads { tab.reload() }
   expect rows(tab) == ["Rider Ride 1 Total", "You 9 9", "Mabel 3 3", "Otto 2 2", "Vesper 3 3"]
   expect news(tab) == [
@@ -37,13 +39,13 @@ test "each result has the points so far and the next ride's iron, and iron break
   tab.click("Next ride")
   if reloads { tab.reload() }
   expect on_cards(tab, "total") == "9, 3, 2, 3" and rows(tab).is_empty()
-  ride_plainly(tab)
+  finish_scripted(tab)
   if reloads { tab.reload() }
   expect on_cards(tab, "iron") == "14, 13, 10, 13" and on_cards(tab, "total") == "9, 7, 15, 3"
   expect news(tab)[2] == "Iron for the next ride: You 11, Mabel 10, Otto 9, Vesper 10."
 
   tab.click("Next ride")
-  ride_plainly(tab)
+  finish_scripted(tab)
   if reloads { tab.reload() }
   expect rows(tab) == [
     "Rider Ride 1 Ride 2 Ride 3 Total",
@@ -73,14 +75,14 @@ const for_horse_3: List<Move> = [:stay, :stay, :stay, :peek, :swap(:ahead)]
 
 test "a bluffer is caught once the ride is over, and for the next ride alone" {
   tab = open_evening(11)
-  moves = plain_ride(11, opening: for_horse_1)
+  moves = scripted_ride(11, opening: for_horse_1)
   set_moves(tab, moves[..moves.size - 1])
   expect not tab.screen().lower_ascii().contains("caught")
-  ride_plainly(tab, opening: for_horse_1)
+  finish_scripted(tab, opening: for_horse_1)
   expect news(tab)[1] == "Vesper was caught bluffing." and caught_on_cards(tab).is_empty()
   tab.click("Next ride")
   expect on_cards(tab, "iron") == "10, 9, 9, 7" and caught_on_cards(tab) == ["Vesper"]
-  ride_plainly(tab)
+  finish_scripted(tab)
   expect caught_on_cards(tab) == ["Vesper"] and news(tab)[1] == "Nobody bluffed in this ride."
   tab.click("Next ride")
   expect caught_on_cards(tab).is_empty()
@@ -89,7 +91,7 @@ test "a bluffer is caught once the ride is over, and for the next ride alone" {
 test "a caught rider's swap is only a hunch, on the chute and in the review" {
   (opening, guess, marks) = each((for_horse_1[..], "21", 0), (List<Move>()[..], "55", 1))
   tab = open_evening(11)
-  ride_plainly(tab, opening: opening)
+  finish_scripted(tab, opening: opening)
   tab.click("Next ride")
   set_moves(tab, for_horse_3)
   expect tab.has_text(css(".journal"), "Vesper swapped with Otto, for horse 3.")
@@ -97,7 +99,7 @@ test "a caught rider's swap is only a hunch, on the chute and in the review" {
   expect tab.count(css(".slot .tell")) == marks
 
   // The review opens on that swap.
-  ride_plainly(tab, opening: for_horse_3)
+  finish_scripted(tab, opening: for_horse_3)
   expect tab.attribute(css("#tip-guess-you-2"), "aria-label") == "Ring 3: {guess}%"
 }
 
@@ -108,7 +110,7 @@ test "you can be caught too, but not by a swap for brass or a blind one" {
     ([Move.swap(:ahead)][..], false),
   )
   tab = open_evening(11)
-  ride_plainly(tab, opening: opening)
+  finish_scripted(tab, opening: opening)
   expect tab.is_visible("You were caught bluffing.") == is_caught
   tab.click("Next ride")
   expect caught_on_cards(tab).has("You") == is_caught
@@ -118,18 +120,18 @@ test "you can be caught too, but not by a swap for brass or a blind one" {
 test "the third ride's bluffer is named, but isn't caught in another evening" {
   tab = open_evening(11)
   for _ in 0..2 {
-    ride_plainly(tab)
+    finish_scripted(tab)
     tab.click("Next ride")
   }
 
-  ride_plainly(tab, opening: for_horse_3)
+  finish_scripted(tab, opening: for_horse_3)
   expect news(tab)[1] == "Vesper was caught bluffing."
   tab.click("Another evening")
   expect caught_on_cards(tab).is_empty() and on_cards(tab, "total") == "0, 0, 0, 0"
 }
 
 test "a single ride has no totals, and catches nobody" {
-  tab = open_ride(11, moves: plain_ride(11, opening: for_horse_1))
+  tab = open_ride(11, moves: scripted_ride(11, opening: for_horse_1))
   expect tab.is_visible("Ride again") and tab.count(css(".scorecard, .total")) == 0
 }
 

@@ -15,8 +15,13 @@ pub fn play_all(edit ride: Ride, moves: [Move]) {
   for move in moves { expect ride.play(move, :firm) }
 }
 
-// The moves of a whole ride. After `opening`, everyone stays put and makes the same `pass`.
-pub fn plain_ride(ticket: Ticket, opening: List<Move> = [], pass: Move = :take_one) -> List<Move> {
+// The moves of a whole ride in which no rival chooses. After `opening`, everyone stays put
+// and makes the same `pass`.
+pub fn scripted_ride(
+  ticket: Ticket,
+  opening: List<Move> = [],
+  pass: Move = :take_one,
+) -> List<Move> {
   var ride = replay(ticket, opening) else panic("the opening is allowed")
   var moves = copy opening
   while not ride.board.is_over() {
