@@ -1,7 +1,8 @@
 import test_tabs { BrowserTab, css, open_blank_tab, open_tab, role, wait }
 import ./visits {
   begin_evening, climb_on, counted, evenings_counted, finish_scripted, held_ticket, is_inside,
-  journal, on_cards, open_evening, open_ride, saved_ride, take_turn, whereabouts,
+  journal, on_cards, open_evening, open_on_save, open_ride, put_save, saved_ride, take_turn,
+  whereabouts,
 }
 
 with test_tabs
@@ -194,9 +195,7 @@ test "a link to a ticket that has counted is practice, and the next link asks be
 
 test "a link leaves a save that can't be read alone until you move" {
   newer = `{"ticket":3,"moves":["dance"]}`
-  tab = open_blank_tab()
-  tab.store(:local, "brass-ring-ride", newer)
-  tab.visit("/?evening=11")
+  tab = open_on_save(newer, address: "/?evening=11")
   expect whereabouts(tab) == "Ride 1 of 3. You hold ticket 11." and saved_ride(tab) == newer
   tab.click("Peek")
   tab.reload()
@@ -204,9 +203,7 @@ test "a link leaves a save that can't be read alone until you move" {
 }
 
 test "a link outlasts reloads while the save can't be read, and goes once you move" {
-  tab = open_blank_tab()
-  tab.store(:local, "brass-ring-ride", "nonsense")
-  tab.visit("/?evening=11")
+  tab = open_on_save("nonsense", address: "/?evening=11")
   for _ in 0..2 {
     tab.reload()
     expect whereabouts(tab) == "Ride 1 of 3. You hold ticket 11." and saved_ride(tab) == "nonsense"
@@ -232,16 +229,14 @@ test "whatever was saved and whatever follows a link, a reload carries on from w
   query = each("ticket=11", "evening=11")
   for sequel in Sequel.all {
     if sequel == :newer_tab_moves and not is_unreadable { continue }
-    tab = open_blank_tab(browser: sequel.name)
-    tab.store(:local, "brass-ring-ride", found)
-    tab.visit("/?{query}")
+    tab = open_on_save(found, address: "/?{query}", browser: sequel.name)
     match sequel {
       :nothing => {}
       :cancel => _ = held_ticket(tab)
       :move => tab.click("Peek")
       :climb_on => climb_on(tab, 5)
-      :other_tab_moves => tab.store(:local, "brass-ring-ride", `{"ticket":5,"moves":["peek"]}`)
-      :newer_tab_moves => tab.store(:local, "brass-ring-ride", `{"ticket":3,"moves":["sing"]}`)
+      :other_tab_moves => put_save(tab, `{"ticket":5,"moves":["peek"]}`)
+      :newer_tab_moves => put_save(tab, `{"ticket":3,"moves":["sing"]}`)
     }
 
     // The link stays in the address just while nothing else can bring you back.
@@ -257,9 +252,7 @@ test "whatever was saved and whatever follows a link, a reload carries on from w
 }
 
 test "a link that can't be used is refused just once, though the save can't be read" {
-  tab = open_blank_tab()
-  tab.store(:local, "brass-ring-ride", "nonsense")
-  tab.visit("/?ticket=0")
+  tab = open_on_save("nonsense", address: "/?ticket=0")
   expect tab.is_visible(refusal) and tab.address() == "/"
 }
 

@@ -2,7 +2,7 @@ import test_tabs { css, open_tab, wait }
 import ./rules/board { Move }
 import ./visits {
   choose_evening, climb_on, finish_scripted, finish_with_real_rivals, held_ticket, journal,
-  on_cards, open_evening, open_ride, saved_ride, set_moves, take_turn, whereabouts,
+  on_cards, open_evening, open_ride, put_save, saved_ride, set_moves, take_turn, whereabouts,
 }
 
 with test_tabs
@@ -84,8 +84,8 @@ test "Next ride only catches up, in a tab that hasn't heard that another has mov
   if has_finished { finish_scripted(tab) }
   (further_on, lines) = (saved_ride(tab), journal(tab))
 
-  tab.store(:local, "brass-ring-ride", between_rides)
-  tab.store(:local, "brass-ring-ride", further_on, is_heard: false)
+  put_save(tab, between_rides)
+  put_save(tab, further_on, is_heard: false)
   tab.click("Next ride")
   expect saved_ride(tab) == further_on and journal(tab) == lines
   expect held_ticket(tab).starts_with("You hold ticket 12.")
@@ -113,7 +113,7 @@ test "an evening whose save breaks the rules begins afresh" {
     (`"ticket":12,`, ""),
   )
   expect saved_ride(tab).contains(sound)
-  tab.store(:local, "brass-ring-ride", saved_ride(tab).replace(sound, damaged))
+  put_save(tab, saved_ride(tab).replace(sound, damaged))
   tab.reload()
   expect whereabouts(tab) == "Ride 1 of 3. You hold ticket 11." and journal(tab).is_empty()
   expect on_cards(tab, "iron") == "4, 4, 4, 4"

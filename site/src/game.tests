@@ -1,7 +1,10 @@
-import test_tabs { css, open_blank_tab, open_tab, wait }
+import test_tabs { css, open_tab, wait }
 import ./minds/rivals { choose }
 import ./rules/ticket { fresh_ride, play, whims_on }
-import ./visits { held_ticket, journal, open_ride, take_turn, wait_for_your_turn }
+import ./visits {
+  held_ticket, journal, open_on_save, open_ride, put_save, saved_ride, take_turn,
+  wait_for_your_turn,
+}
 import ./words { narrate }
 
 with test_tabs
@@ -23,10 +26,8 @@ type Step = look | peek | stay | wait_for_rivals | take_one | erase_elsewhere | 
 
 test "however you came by your ride, a reload and a second tab both have it" {
   set_time_limit(120s)
-  tab = open_blank_tab()
   found: Str? = each(none, some(`{}`), some(`{"ticket":3,"moves":["take_two"]}`))
-  if found is some(text) { tab.store(:local, "brass-ring-ride", text) }
-  tab.visit("/")
+  tab = if found is some(text) { open_on_save(text) } else { open_tab("/") }
   tab.set_frame_rate(2)
   for step in Step.all {
     match step {
@@ -35,7 +36,7 @@ test "however you came by your ride, a reload and a second tab both have it" {
       :stay => tab.click("Stay put")
       :wait_for_rivals => wait_for_your_turn(tab)
       :take_one => tab.click("Take one")
-      :erase_elsewhere => tab.store(:local, "brass-ring-ride", `{}`)
+      :erase_elsewhere => put_save(tab, `{}`)
       :new_ride => {
         tab.click("New ride")
         tab.click("Climb on")
@@ -69,11 +70,9 @@ test "a saved ride that breaks the rules starts again" {
 
 test "a saved ride that can't be read is left alone until you move" {
   newer = `{"ticket":3,"moves":["dance"]}`
-  tab = open_blank_tab()
-  tab.store(:local, "brass-ring-ride", newer)
-  tab.visit("/")
+  tab = open_on_save(newer)
   wait(10s)
-  expect tab.stored(:local, "brass-ring-ride") == newer
+  expect saved_ride(tab) == newer
   take_turn(tab, "Peek")
   tab.reload()
   expect journal(tab) == ["You peeked at rings 1–6."]
@@ -81,7 +80,7 @@ test "a saved ride that can't be read is left alone until you move" {
 
 test "two tabs agree on one new ticket when the ride is erased" {
   tabs = [open_ride(3), open_tab("/")]
-  tabs[0].store(:local, "brass-ring-ride", `{}`)
+  put_save(tabs[0], `{}`)
   wait(10s)
   expect held_ticket(tabs[0]) == held_ticket(tabs[1])
 }

@@ -1,24 +1,14 @@
 import random
-import test_tabs { BrowserTab, becomes_true, css, open_blank_tab, open_tab, role, wait }
-import ./rules/board { Move }
+import test_tabs { becomes_true, css, open_blank_tab, open_tab, role, wait }
 import ./rules/samples { scripted_ride }
 import ./visits {
-  begin_evening, choose_evening, climb_on, counted, evenings_counted, finish_scripted,
-  finish_scripted_evening, finish_with_real_rivals, journal, open_evening, open_ride, saved_ride,
-  scripted_passes, set_moves,
+  begin_evening, booth_says_practice, calls_evening_practice, choose_evening, climb_on, counted,
+  evenings_counted, finish_scripted, finish_scripted_evening, finish_with_real_rivals, journal,
+  loss_warnings, losses_warned_of, open_evening, open_on_save, open_ride, put_record, put_save,
+  result_in, saved_ride, scripted_passes, set_moves, up_to_ring_29,
 }
 
 with test_tabs
-
-// On ticket 11, this brings you to your pass at ring 29, which is the last brass.
-fn up_to_ring_29() -> List<Move> { scripted_passes(28, :take_one) + List.filled(4, Move.stay) }
-
-fn booth_warns(tab: BrowserTab) -> Bool {
-  tab.click("New ride")
-  warns = tab.has_text(role(:dialog), "will count as a loss")
-  tab.click("Cancel")
-  warns
-}
 
 test "the booth warns of a loss, but Cancel, a reload, closing and a second tab cost nothing" {
   first = open_ride(11, moves: up_to_ring_29())
@@ -34,17 +24,17 @@ test "the booth warns of a loss, but Cancel, a reload, closing and a second tab 
   tab.click("Take one")
 
   // The ride has ended, though its last move is still being acted out.
-  expect not booth_warns(tab)
+  expect losses_warned_of(tab) == (false, false)
   climb_on(tab, 3)
   expect counted(tab) == [(11, true)]
 }
 
 test "you can climb off before your first move, but not after a peek" {
   tab = open_ride(3)
-  expect not booth_warns(tab)
+  expect losses_warned_of(tab) == (false, false)
   climb_on(tab, 5)
   tab.click("Peek")
-  expect booth_warns(tab)
+  expect losses_warned_of(tab) == (true, false)
   climb_on(tab, 8)
   expect counted(tab) == [(5, false)]
 
@@ -60,7 +50,7 @@ test "leaving a ticket that has already counted costs nothing" {
   tab.click("Take one")
   climb_on(tab, 11)
   tab.click("Stay put")
-  expect not booth_warns(tab)
+  expect losses_warned_of(tab) == (false, false)
   climb_on(tab, 3)
   expect counted(tab) == [(11, true)]
 }
@@ -73,11 +63,9 @@ test "a saved ride that's damaged or can't be read costs nothing" {
     `{"moves":["peek"]}`,
     `{"ticket":3,"mo`,
   )
-  tab = open_blank_tab()
-  tab.store(:local, "brass-ring-ride", damaged)
-  tab.visit("/")
+  tab = open_on_save(damaged)
   wait(10s)
-  expect not booth_warns(tab)
+  expect losses_warned_of(tab) == (false, false)
   climb_on(tab, 5)
   expect counted(tab).is_empty()
 }
@@ -85,7 +73,7 @@ test "a saved ride that's damaged or can't be read costs nothing" {
 test "a booth that's open stops warning when a rival ends the ride" {
   tab = open_ride(5, moves: scripted_passes(18, :take_one))
   tab.click("New ride")
-  expect tab.has_text(role(:dialog), "will count as a loss")
+  expect tab.texts(loss_warnings()).size == 1
   expect becomes_true(60s, () => tab.is_visible(css(".podium")))
   expect not tab.has_text(role(:dialog), "loss")
 }
@@ -99,15 +87,9 @@ test "a ride that's left in two tabs is one loss" {
   }
 }
 
-// Whether the result calls the ride practice, and what it says of your record.
-fn result_in(tab: BrowserTab) -> (Bool, Text) {
-  expect becomes_true(60s, () => tab.is_visible(css(".podium")))
-  (tab.has_text(css(".podium"), "practice"), tab.texts(css(".record")).join(""))
-}
-
 test "a finish that counts isn't called practice, before or after a reload" {
   tab = open_ride(11, moves: up_to_ring_29())
-  expect booth_warns(tab)
+  expect losses_warned_of(tab) == (true, false)
   tab.reload()
   tab.click("Take one")
   expect result_in(tab) == (false, "You've won 1 of 1 ride.")
@@ -135,7 +117,7 @@ test "a ticket that you left is practice when you finish it, and the next one is
 test "an older save keeps its record, and is practice only if it had yet to be finished" {
   is_finished = each(true, false)
   earlier = `[{"ticket":900,"is_win":true},{"ticket":11,"is_win":false}]`
-  open_blank_tab().store(:local, "brass-ring-record", earlier)
+  put_record(open_blank_tab(), earlier)
   tab = open_ride(
     11,
     moves: if is_finished { scripted_passes(29, :take_one) } else { up_to_ring_29() },
@@ -148,7 +130,7 @@ test "an older save keeps its record, and is practice only if it had yet to be f
 }
 
 test "a record that can't be read starts again from nothing" {
-  open_blank_tab().store(:local, "brass-ring-record", "nonsense")
+  put_record(open_blank_tab(), "nonsense")
   tab = open_ride(11)
   finish_scripted(tab)
   expect result_in(tab) == (false, "You've won 1 of 1 ride.")
@@ -163,7 +145,7 @@ test "a ride that ends in three tabs counts once, and none calls it practice" {
 
 test "a finish isn't practice just because another tab made it a moment sooner" {
   tab = open_ride(11, moves: up_to_ring_29())
-  tab.store(:local, "brass-ring-record", `[{"ticket":11,"is_win":true}]`, is_heard: false)
+  put_record(tab, `[{"ticket":11,"is_win":true}]`, is_heard: false)
   tab.click("Take one")
   expect result_in(tab) == (false, "You've won 1 of 1 ride.")
 }
@@ -226,27 +208,9 @@ test "the record and the booth agree with a plain list" {
     }
 
     expect counted(tab) == first_results.map((number, is_win) => (number, is_win))
-    expect booth_warns(tab) == (has_moved and not is_over and not first_results.has(ticket))
+    loses_ride = has_moved and not is_over and not first_results.has(ticket)
+    expect losses_warned_of(tab) == (loses_ride, false)
   }
-}
-
-// Whether the booth warns of a lost ride, and of a lost evening.
-fn losses_warned_of(tab: BrowserTab) -> (Bool, Bool) {
-  tab.click("New ride")
-  warnings = tab.texts(css("dialog p", showing: "will count as a loss"))
-  tab.click("Cancel")
-  (warnings.any(line => line.starts_with("Ticket")), warnings.any(line => line.contains("evening")))
-}
-
-fn booth_says_practice(tab: BrowserTab, ticket: Int) -> Bool {
-  choose_evening(tab, ticket)
-  says = tab.has_text(role(:dialog), "will be practice")
-  tab.click("Cancel")
-  says
-}
-
-fn calls_evening_practice(tab: BrowserTab) -> Bool {
-  tab.has_text(css(".scorecard"), "This evening was practice")
 }
 
 test "an evening has its own line in the record, where a shared win is a win" {
@@ -331,7 +295,7 @@ test "a damaged evening costs nothing, and can't count on a ticket that it had f
   tab.click("Next ride")
   tab.click("Peek")
   damage = each(`"take_two"`, `"dance"`)
-  tab.store(:local, "brass-ring-ride", saved_ride(tab).replace(`"peek"`, damage))
+  put_save(tab, saved_ride(tab).replace(`"peek"`, damage))
   tab.reload()
   expect losses_warned_of(tab) == (false, false)
   if damage == `"take_two"` {
@@ -349,7 +313,7 @@ test "an old save that's put back can't count an evening on a ticket that has co
   climb_on(tab, each(22, 23, 24))
   tab.click("Peek")
   climb_on(tab, 3)
-  tab.store(:local, "brass-ring-ride", unspoiled)
+  put_save(tab, unspoiled)
   finish_scripted_evening(tab)
   expect calls_evening_practice(tab) and evenings_counted(tab).is_empty()
 }
@@ -359,7 +323,7 @@ test "an evening that's saved as practice stays so, though its ride still counts
   tab.click("Peek")
   expect saved_ride(tab)
     == `{"ticket":11,"moves":["peek"],"is_practice":false,"evening":{"first_ticket":11,"earlier":[],"is_practice":false}}`
-  tab.store(:local, "brass-ring-ride", saved_ride(tab).replace("false}}", "true}}"))
+  put_save(tab, saved_ride(tab).replace("false}}", "true}}"))
   tab.reload()
   expect tab.texts(css(".which-ride")) == ["Practice evening Ride 1 of 3"]
   expect losses_warned_of(tab) == (true, false)

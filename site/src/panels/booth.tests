@@ -1,8 +1,8 @@
 import random
 import test_tabs { BrowserTab, css, open_tab, role, wait }
 import ../visits {
-  climb_on, counted, evenings_counted, finish_scripted, is_inside, journal, on_cards, open_evening,
-  open_ride, whereabouts,
+  climb_on, counted, evenings_counted, finish_scripted, is_inside, journal, loss_warnings, on_cards,
+  open_evening, open_ride, put_evenings, put_record, put_save, whereabouts,
 }
 
 with test_tabs
@@ -40,7 +40,7 @@ test "the booth opens with the focus on the ticket's number" {
 
 fn warnings_in_sight(tab: BrowserTab) -> Int {
   booth = tab.bounding_box(role(:dialog))
-  warnings = tab.bounding_boxes(css("dialog p", showing: "will count as a loss"))
+  warnings = tab.bounding_boxes(loss_warnings())
   warnings.count(warning => is_inside(warning, booth))
 }
 
@@ -83,7 +83,7 @@ test "Enter in the field climbs on at once when no loss is at stake" {
   // A practice ride is underway, but costs nothing to leave.
   is_practice = each(false, true)
   if is_practice {
-    tab.store(:local, "brass-ring-record", `[{"ticket":11,"is_win":true}]`)
+    put_record(tab, `[{"ticket":11,"is_win":true}]`)
     tab.click("Peek")
   }
 
@@ -102,10 +102,9 @@ type Stake = ride | evening | both
 
 // Puts you where leaving would cost just that, and returns how many losses it is.
 fn put_at_stake(tab: BrowserTab, stake: Stake) -> Int {
-  for key in ["brass-ring-ride", "brass-ring-record", "brass-ring-evenings"] {
-    tab.store(:local, key, if key == "brass-ring-ride" { "\{}" } else { "[]" })
-  }
-
+  put_save(tab, `{}`)
+  put_record(tab, "[]")
+  put_evenings(tab, "[]")
   tab.visit(if stake == :ride { "/?ticket=11" } else { "/?evening=11" })
   if stake == :evening { finish_scripted(tab) } else { tab.click("Peek") }
   if stake == :both { 2 } else { 1 }

@@ -1,6 +1,8 @@
 import test_tabs { becomes_true, css, wait }
 import ../rules/board { Move }
-import ../visits { journal, open_ride, scripted_passes, take_turn, wait_for_your_turn }
+import ../visits {
+  journal, open_ride, scripted_passes, take_turn, up_to_ring_29, wait_for_your_turn,
+}
 
 with test_tabs
 
@@ -118,7 +120,7 @@ test "the count alone can settle a ring, so that a peek at it is only a bluff" {
 }
 
 test "one brass in two rings is still in doubt" {
-  tab = open_ride(11, moves: scripted_passes(28, :take_one) + List.filled(4, Move.stay))
+  tab = open_ride(11, moves: up_to_ring_29())
   expect tab.texts(css(".move small"))[..3] == [
     "Pay 2 iron to see up to ring 30, then choose.",
     "A sure catch, and 50% brass.",

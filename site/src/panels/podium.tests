@@ -1,8 +1,7 @@
 import test_tabs { BrowserTab, css, wait }
-import ../rules/board { Move }
 import ../visits {
   finish_scripted, finish_scripted_evening, finish_with_real_rivals, is_inside, journal,
-  open_evening, open_ride, scripted_passes, set_moves,
+  open_evening, open_ride, put_evenings, put_record, scripted_passes, set_moves, up_to_ring_29,
 }
 
 with test_tabs
@@ -26,9 +25,7 @@ test "the music stops on a ride where nobody reaches" {
 
 test "a ticket counts once in your record, however often you ride it" {
   set_time_limit(120s)
-
-  // You have ring 21 already, and ring 29 is the last brass.
-  tab = open_ride(11, moves: scripted_passes(28, :take_one) + List.filled(4, Move.stay))
+  tab = open_ride(11, moves: up_to_ring_29())
   finish_with_real_rivals(tab)
   expect tab.is_visible("You win the ride!") and tab.is_visible("You've won 1 of 1 ride.")
   tab.reload()
@@ -49,11 +46,7 @@ test "a ride that a rival ends is recorded too" {
 test "a shared win counts as a win, beside the other tickets in your record" {
   // Ring 30 is the last brass, and it brings you level with Mabel on both points and iron.
   tab = open_ride(172, moves: scripted_passes(29, :take_one))
-  tab.store(
-    :local,
-    "brass-ring-record",
-    `[{"ticket":5,"is_win":false},{"ticket":900,"is_win":true}]`,
-  )
+  put_record(tab, `[{"ticket":5,"is_win":false},{"ticket":900,"is_win":true}]`)
   finish_with_real_rivals(tab)
   expect tab.is_visible("You and Mabel share the win")
     and tab.is_visible("You've won 2 of 3 rides.")
@@ -154,8 +147,8 @@ test "the fullest last result fits the stage" {
     tab.click("Next ride")
   }
 
-  tab.store(:local, "brass-ring-evenings", `[{"ticket":900,"is_win":true}]`)
-  tab.store(:local, "brass-ring-record", `[{"ticket":24,"is_win":false}]`)
+  put_evenings(tab, `[{"ticket":900,"is_win":true}]`)
+  put_record(tab, `[{"ticket":24,"is_win":false}]`)
   set_moves(tab, scripted_passes(47, :let_go))
   finish_with_real_rivals(tab)
   set_moves(tab, scripted_passes(48, :let_go))
