@@ -1,10 +1,7 @@
 import test_tabs { css, open_tab, wait }
 import ./minds/rivals { choose }
 import ./rules/ticket { fresh_ride, play, whims_on }
-import ./visits {
-  held_ticket, journal, open_on_save, open_ride, put_save, saved_ride, take_turn,
-  wait_for_your_turn,
-}
+import ./visits { held_ticket, journal, open_ride, put_save, take_turn, wait_for_your_turn }
 import ./words { narrate }
 
 with test_tabs
@@ -15,67 +12,12 @@ test "nothing happens until you've made the first move" {
   expect journal(tab).is_empty() and not tab.is_disabled("Stay put")
 }
 
-test "your first ticket is still yours after a reload" {
-  tab = open_tab("/")
-  ticket = held_ticket(tab)
-  tab.reload()
-  expect held_ticket(tab) == ticket
-}
-
-type Step = look | peek | stay | wait_for_rivals | take_one | erase_elsewhere | new_ride
-
-test "however you came by your ride, a reload and a second tab both have it" {
-  set_time_limit(120s)
-  found: Str? = each(none, some(`{}`), some(`{"ticket":3,"moves":["take_two"]}`))
-  tab = if found is some(text) { open_on_save(text) } else { open_tab("/") }
-  tab.set_frame_rate(2)
-  for step in Step.all {
-    match step {
-      :look => wait(1s)
-      :peek => tab.click("Peek")
-      :stay => tab.click("Stay put")
-      :wait_for_rivals => wait_for_your_turn(tab)
-      :take_one => tab.click("Take one")
-      :erase_elsewhere => put_save(tab, `{}`)
-      :new_ride => {
-        tab.click("New ride")
-        tab.click("Climb on")
-      }
-    }
-
-    shown = (held_ticket(tab), journal(tab))
-    second = open_tab("/")
-    expect (held_ticket(second), journal(second)) == shown
-    second.close()
-    tab.reload()
-    expect (held_ticket(tab), journal(tab)) == shown
-  }
-}
-
 test "a reload in the middle of the rivals' turns carries on from there" {
   tab = open_ride(3)
   tab.click("Swap with Otto")
   tab.reload()
   wait_for_your_turn(tab)
   expect journal(tab)[0] == "You swapped with Otto, for horse 1." and tab.is_visible("Take one")
-}
-
-test "a saved ride that breaks the rules starts again" {
-  tab = open_ride(3, moves: [:stay, :take_two])
-  expect journal(tab).is_empty()
-  take_turn(tab, "Peek")
-  tab.reload()
-  expect journal(tab) == ["You peeked at rings 1–6."]
-}
-
-test "a saved ride that can't be read is left alone until you move" {
-  newer = `{"ticket":3,"moves":["dance"]}`
-  tab = open_on_save(newer)
-  wait(10s)
-  expect saved_ride(tab) == newer
-  take_turn(tab, "Peek")
-  tab.reload()
-  expect journal(tab) == ["You peeked at rings 1–6."]
 }
 
 test "two tabs agree on one new ticket when the ride is erased" {

@@ -7,6 +7,35 @@ import ../visits {
 
 with test_tabs
 
+fn warnings_in_sight(tab: BrowserTab) -> Int {
+  booth = tab.bounding_box(role(:dialog))
+  warnings = tab.bounding_boxes(loss_warnings())
+  warnings.count(warning => is_inside(warning, booth))
+}
+
+fn losses(tab: BrowserTab) -> Int { counted(tab).size + evenings_counted(tab).size }
+
+type Stake = ride | evening | both
+
+// Puts you where leaving would cost just that, and returns how many losses it is.
+fn put_at_stake(tab: BrowserTab, stake: Stake) -> Int {
+  put_save(tab, `{}`)
+  put_record(tab, "[]")
+  put_evenings(tab, "[]")
+  tab.visit(if stake == :ride { "/?ticket=11" } else { "/?evening=11" })
+  if stake == :evening { finish_scripted(tab) } else { tab.click("Peek") }
+  if stake == :both { 2 } else { 1 }
+}
+
+// The path and the query of the link that the open booth copies.
+fn copy_link(tab: BrowserTab) -> Text {
+  tab.click("Copy link")
+  expect tab.is_visible("Link copied.")
+  link = tab.copied() else panic("a link was copied")
+  expect link.starts_with("http")
+  "/{link.split('/').list()[3..].join("/")}"
+}
+
 test "a new ride stops the old one in mid-leap" {
   tab = open_ride(3)
   tab.click("Swap with Otto")
@@ -37,14 +66,6 @@ test "the booth opens with the focus on the ticket's number" {
   tab.click("New ride")
   expect tab.is_focused(css("dialog input"))
 }
-
-fn warnings_in_sight(tab: BrowserTab) -> Int {
-  booth = tab.bounding_box(role(:dialog))
-  warnings = tab.bounding_boxes(loss_warnings())
-  warnings.count(warning => is_inside(warning, booth))
-}
-
-fn losses(tab: BrowserTab) -> Int { counted(tab).size + evenings_counted(tab).size }
 
 // test/large_text.py tries this with larger fonts.
 test "Enter in the field shows what leaving would cost, and Climb on then leaves" {
@@ -98,18 +119,6 @@ test "Enter in the field climbs on at once when no loss is at stake" {
   expect counted(tab) == before and evenings_counted(tab).is_empty()
 }
 
-type Stake = ride | evening | both
-
-// Puts you where leaving would cost just that, and returns how many losses it is.
-fn put_at_stake(tab: BrowserTab, stake: Stake) -> Int {
-  put_save(tab, `{}`)
-  put_record(tab, "[]")
-  put_evenings(tab, "[]")
-  tab.visit(if stake == :ride { "/?ticket=11" } else { "/?evening=11" })
-  if stake == :evening { finish_scripted(tab) } else { tab.click("Peek") }
-  if stake == :both { 2 } else { 1 }
-}
-
 test "whatever the keys and the wheel do, a loss takes Climb on itself, with its warning in sight" {
   set_time_limit(120s)
   (seed, stake, width, height) = each(
@@ -139,15 +148,6 @@ test "whatever the keys and the wheel do, a loss takes Climb on itself, with its
       }
     }
   }
-}
-
-// The path and the query of the link that the open booth copies.
-fn copy_link(tab: BrowserTab) -> Text {
-  tab.click("Copy link")
-  expect tab.is_visible("Link copied.")
-  link = tab.copied() else panic("a link was copied")
-  expect link.starts_with("http")
-  "/{link.split('/').list()[3..].join("/")}"
 }
 
 test "the link is for the ride that you're on, whatever is typed in the booth" {

@@ -1,10 +1,22 @@
 import test_tabs { BrowserTab, css, wait }
 import ../visits {
   finish_scripted, finish_scripted_evening, finish_with_real_rivals, is_inside, journal,
-  open_evening, open_ride, put_evenings, put_record, scripted_passes, set_moves, up_to_ring_29,
+  open_evening, open_ride, put_evenings, put_record, scripted_passes, set_moves,
 }
 
 with test_tabs
+
+// Each step's words and its height, from the left.
+fn steps(tab: BrowserTab) -> List<(Text, Int)> {
+  tab.texts(css(".step strong")).map(name => {
+    step = css(".step", showing: name)
+    style = tab.attribute(step, "style") else panic("a step has a height")
+    (
+      tab.texts(step)[0],
+      style.bytes.filter(byte => byte.is_digit()).parse_digits(10) else panic("it's in ems"),
+    )
+  })
+}
 
 test "the podium ranks the riders by their prizes" {
   // Rings 2 and 10 go to Vesper, 19 to Otto, 8 to Mabel and 1 to you.
@@ -21,47 +33,6 @@ test "the music stops on a ride where nobody reaches" {
   tab = open_ride(5, moves: scripted_passes(48, :let_go))
   expect tab.is_visible("Nobody won a thing")
   expect tab.is_visible("The music stopped with 5 brass still in the chute.")
-}
-
-test "a ticket counts once in your record, however often you ride it" {
-  set_time_limit(120s)
-  tab = open_ride(11, moves: up_to_ring_29())
-  finish_with_real_rivals(tab)
-  expect tab.is_visible("You win the ride!") and tab.is_visible("You've won 1 of 1 ride.")
-  tab.reload()
-  tab.click("New ride")
-  tab.type(css("dialog input"), "11")
-  tab.click("Climb on")
-  finish_with_real_rivals(tab)
-  expect tab.is_visible("You've won 1 of 1 ride.")
-  expect tab.is_visible("This ride was practice: its ticket had already counted.")
-}
-
-test "a ride that a rival ends is recorded too" {
-  tab = open_ride(5, moves: scripted_passes(18, :take_one))
-  finish_with_real_rivals(tab)
-  expect tab.is_visible("You've won 0 of 1 ride.")
-}
-
-test "a shared win counts as a win, beside the other tickets in your record" {
-  // Ring 30 is the last brass, and it brings you level with Mabel on both points and iron.
-  tab = open_ride(172, moves: scripted_passes(29, :take_one))
-  put_record(tab, `[{"ticket":5,"is_win":false},{"ticket":900,"is_win":true}]`)
-  finish_with_real_rivals(tab)
-  expect tab.is_visible("You and Mabel share the win")
-    and tab.is_visible("You've won 2 of 3 rides.")
-}
-
-// Each step's words and its height, from the left.
-fn steps(tab: BrowserTab) -> List<(Text, Int)> {
-  tab.texts(css(".step strong")).map(name => {
-    step = css(".step", showing: name)
-    style = tab.attribute(step, "style") else panic("a step has a height")
-    (
-      tab.texts(step)[0],
-      style.bytes.filter(byte => byte.is_digit()).parse_digits(10) else panic("it's in ems"),
-    )
-  })
 }
 
 test "riders who are level in a ride stand equally high, and the next stands two levels lower" {

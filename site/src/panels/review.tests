@@ -15,6 +15,11 @@ fn bar(tab: BrowserTab, rider: Str, place: Int) -> Text? {
   tab.attribute(css(".mind.rider-{rider} g:nth-of-type({place}) .bar"), "height")
 }
 
+fn caption_at(tab: BrowserTab, step: Int) -> Text {
+  tab.type("Move", "{step}")
+  tab.texts(css(".review .caption")).join("")
+}
+
 test "the review shows the true chute, and what your swap gave away" {
   tab = review_after([:peek, :swap(:behind)])
   expect tab.texts(css(".truth .brass text")) == ["3", "4", "7", "15", "21"]
@@ -41,11 +46,6 @@ test "the review says what lay behind a swap" {
     ([Move.swap(:behind)][..], "That was a guess, with ring 3 unseen."),
   )
   expect review_after(trade).has_text(css(".review .caption"), motive)
-}
-
-fn caption_at(tab: BrowserTab, step: Int) -> Text {
-  tab.type("Move", "{step}")
-  tab.texts(css(".review .caption")).join("")
 }
 
 test "a rival's swap for a ring that had to be brass isn't called a guess" {

@@ -23,6 +23,10 @@ fn last_result(ticket: Int) -> BrowserTab {
   tab
 }
 
+// On lap 1 of tickets 11 to 13, Vesper has horse 4. She peeks, and swaps for horse 1 or horse 3.
+const for_horse_1: List<Move> = [:stay, :stay, :stay, :peek, :swap(:behind)]
+const for_horse_3: List<Move> = [:stay, :stay, :stay, :peek, :swap(:ahead)]
+
 test "each result has the points so far and the next ride's iron, and iron breaks a tie" {
   set_time_limit(120s)
   tab = open_evening(11)
@@ -68,10 +72,6 @@ test "the last result names the evening's winners" {
   expect on_cards(tab, "total") == totals and news(tab)[0] == winners
   expect ticket != 22 or on_cards(tab, "iron") == "16, 16, 15, 16"
 }
-
-// On lap 1 of tickets 11 to 13, Vesper has horse 4. She peeks, and swaps for horse 1 or horse 3.
-const for_horse_1: List<Move> = [:stay, :stay, :stay, :peek, :swap(:behind)]
-const for_horse_3: List<Move> = [:stay, :stay, :stay, :peek, :swap(:ahead)]
 
 test "a bluffer is caught once the ride is over, and for the next ride alone" {
   tab = open_evening(11)

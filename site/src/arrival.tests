@@ -13,6 +13,8 @@ fn riders_by_horse(tab: BrowserTab) -> List<Text> {
   [1, 2, 3, 4].flat_map(horse => tab.texts(css(".mount[data-horse='{horse}'] .name")))
 }
 
+type Sequel = nothing | cancel | move | climb_on | other_tab_moves | newer_tab_moves
+
 test "a link opens its ride on a new device, ready for the first move" {
   tab = open_tab("/?ticket=11")
   wait(10s)
@@ -215,8 +217,6 @@ test "a link outlasts reloads while the save can't be read, and goes once you mo
   expect journal(tab).size == 1 and not tab.is_visible(role(:dialog)) and tab.address() == "/"
   expect counted(tab).is_empty() and evenings_counted(tab).is_empty()
 }
-
-type Sequel = nothing | cancel | move | climb_on | other_tab_moves | newer_tab_moves
 
 test "whatever was saved and whatever follows a link, a reload carries on from where you are" {
   set_time_limit(120s)

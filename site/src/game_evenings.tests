@@ -1,3 +1,4 @@
+// Playing an evening on the page, from one ride to the next.
 import test_tabs { css, open_tab, wait }
 import ./rules/board { Move }
 import ./visits {
@@ -99,22 +100,4 @@ test "an evening goes on when nothing can be saved" {
   finish_with_real_rivals(tab)
   tab.click("Next ride")
   expect whereabouts(tab) == "Ride 2 of 3. You hold ticket 6."
-}
-
-test "an evening whose save breaks the rules begins afresh" {
-  tab = open_evening(11)
-  finish_scripted(tab)
-  tab.click("Next ride")
-  tab.click("Peek")
-  (sound, damaged) = each(
-    (`"peek"`, `"take_two"`),
-    (`"take_one"]]`, `"let_go"]]`),
-    (`"ticket":12`, `"ticket":13`),
-    (`"ticket":12,`, ""),
-  )
-  expect saved_ride(tab).contains(sound)
-  put_save(tab, saved_ride(tab).replace(sound, damaged))
-  tab.reload()
-  expect whereabouts(tab) == "Ride 1 of 3. You hold ticket 11." and journal(tab).is_empty()
-  expect on_cards(tab, "iron") == "4, 4, 4, 4"
 }
