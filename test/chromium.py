@@ -10,6 +10,8 @@ import tempfile
 import threading
 import time
 
+RIDE_KEY, RECORD_KEY, EVENINGS_KEY = "brass-ring-ride", "brass-ring-record", "brass-ring-evenings"
+
 
 class Site(http.server.SimpleHTTPRequestHandler):
     may_copy = True
@@ -74,8 +76,22 @@ class Tab:
     def stored(self, key):
         return json.loads(self.ask(f"localStorage['{key}']") or "null")
 
-    def visit(self, query):
-        self.call("Page.navigate", url=self.folder + query)
+    def put_save(self, text):
+        self.ask(f"localStorage['{RIDE_KEY}'] = {json.dumps(text)}")
+
+    # Opens a whole address, and waits for your turn, or else for whatever `until` selects.
+    def load(self, address, until=".controls.ready"):
+        self.call("Page.navigate", url=address)
+        self.wait_for(f"document.querySelector('{until}') != null")
+
+    def reload(self):
+        self.ask("window.is_stale = true")
+        self.call("Page.reload")
+        self.wait_for("!window.is_stale && document.querySelector('.controls.ready') != null")
+
+    # Opens a link to the game, and waits until the page has read it and cleared it from the address.
+    def follow_link(self, query):
+        self.load(self.folder + query)
         self.wait_for(f"location.href == '{self.folder}'")
 
     def copy_link(self):

@@ -7,7 +7,7 @@ from chromium import Site, open_tab
 
 with open_tab() as tab:
     tab.resize(320, 600)
-    tab.visit("?ticket=3&from=mail")
+    tab.follow_link("?ticket=3&from=mail")
     tab.click("Peek")
     tab.click("New ride")
     assert tab.copy_link() == "Link copied."
@@ -16,7 +16,7 @@ with open_tab() as tab:
 
     # This link has to wait at the booth, which is then at its fullest.
     Site.may_copy = False
-    tab.visit("?evening=3")
+    tab.follow_link("?evening=3")
     words = tab.copy_link()
     assert words.endswith(f"\n{tab.folder}?ticket=3") and "Link copied." not in words, words
     tab.wait_for("""{

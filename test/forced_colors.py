@@ -51,8 +51,8 @@ def expect_plain(tab, selector, least_contrast):
 
 
 def open_ride(tab, moves):
-    tab.ask(f"localStorage['brass-ring-ride'] = '{json.dumps({'ticket': 11, 'moves': moves})}'")
-    tab.visit("")
+    tab.put_save(json.dumps({"ticket": 11, "moves": moves}))
+    tab.load(tab.folder, until=".journal li")
     tab.wait_for(f"document.querySelectorAll('.journal li').length == {len(moves)}")
 
     # Pictures are much quicker without the carousel.
@@ -68,7 +68,7 @@ def review_step(tab, step):
 
 
 # Everyone stays put and takes one, up to ticket 11's last brass.
-PLAIN_RIDE = (["stay"] * 4 + ["take_one"] * 4) * 7 + ["stay"] * 4 + ["take_one"]
+SCRIPTED_RIDE = (["stay"] * 4 + ["take_one"] * 4) * 7 + ["stay"] * 4 + ["take_one"]
 
 
 def check_a_peek(tab):
@@ -78,7 +78,7 @@ def check_a_peek(tab):
     assert [dot["riders"] for dot in expect_plain(tab, ".slot .dot", 3)] == [["rider-you"]] * 6
     expect_plain(tab, ".legend .dot", 3)
 
-    open_ride(tab, ["peek"] + PLAIN_RIDE)
+    open_ride(tab, ["peek"] + SCRIPTED_RIDE)
     review_step(tab, 1)
     assert len(expect_plain(tab, ".truth text", 4.5)) == 30
     assert len(expect_plain(tab, ".rider-you .seen", 3)) == 6
@@ -105,7 +105,7 @@ def check_every_word_and_mark(tab):
             assert {mark["riders"][0] for mark in found} == riders, found
 
     # By then some rings have gone.
-    open_ride(tab, everyone_peeks_and_swaps + PLAIN_RIDE[4:])
+    open_ride(tab, everyone_peeks_and_swaps + SCRIPTED_RIDE[4:])
     for step in 8, 30:
         review_step(tab, step)
         expect_plain(tab, words, 4.5)
@@ -114,7 +114,7 @@ def check_every_word_and_mark(tab):
 
 with open_tab() as tab:
     tab.call("Emulation.setDeviceMetricsOverride", width=1280, height=900, deviceScaleFactor=2, mobile=False)
-    tab.visit("?ticket=11")
+    tab.follow_link("?ticket=11")
     for theme in "light", "dark":
         print(theme)
         media = {"forced-colors": "active", "prefers-color-scheme": theme, "prefers-reduced-motion": "reduce"}

@@ -1,6 +1,6 @@
 #!/usr/bin/env python3
 """Leaves an evening at the booth on a phone with a large font, which a page test can't set."""
-from chromium import button, open_tab
+from chromium import EVENINGS_KEY, RECORD_KEY, RIDE_KEY, button, open_tab
 
 WARNINGS_IN_SIGHT = """{
   const booth = document.querySelector('dialog'), edges = booth.getBoundingClientRect()
@@ -13,7 +13,7 @@ WARNINGS_IN_SIGHT = """{
 
 
 def record(tab):
-    return [tab.stored("brass-ring-record"), tab.stored("brass-ring-evenings")]
+    return [tab.stored(RECORD_KEY), tab.stored(EVENINGS_KEY)]
 
 
 with open_tab() as tab:
@@ -22,7 +22,7 @@ with open_tab() as tab:
         tab.ask("localStorage.clear()")
         tab.resize(width, height)
         tab.call("Page.setFontSizes", fontSizes={"standard": font})
-        tab.visit("?evening=11")
+        tab.follow_link("?evening=11")
         tab.click("Peek")
         tab.click("New ride")
         tab.wait_for("document.activeElement.select() ?? true")
@@ -32,5 +32,5 @@ with open_tab() as tab:
         tab.wait_for(f"document.activeElement == {button('Cancel')} && document.querySelector('dialog input').value == 5")
         tab.wait_for(WARNINGS_IN_SIGHT)
         tab.click("Climb on")
-        tab.wait_for("JSON.parse(localStorage['brass-ring-ride']).ticket == 5")
+        tab.wait_for(f"JSON.parse(localStorage['{RIDE_KEY}']).ticket == 5")
         assert record(tab) == [[{"ticket": 11, "is_win": False}]] * 2, record(tab)
