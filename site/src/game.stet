@@ -33,7 +33,7 @@ pub live is_your_turn =
   not pacing.is_showing_move and not @current.board().is_over() and @current.board().mover() == :you
 
 pub live practice = record.practice_in(@current)
-pub live losses_if_left = record.losses_if_left(@current)
+pub live losses_if_left = record.losses_if_left(@current, @practice)
 
 pub fn would_be_practice(next: Evening) -> Bool { record.would_be_practice(next, @current) }
 
@@ -45,7 +45,7 @@ pub fn make_move(move: Move) {
 
 // Leaves what you're on, at whatever that costs in your record.
 pub fn start(booking: Booking) {
-  record.count_leaving(@current)
+  record.count_leaving(@current, @losses_if_left)
   fresh = beginning(booking)
   @saved.set(Saved.from(fresh))
   take_up(fresh, 0s)
@@ -82,7 +82,7 @@ fn resume(delay: Duration) {
 
 fn beginning(booking: Booking) -> Progress {
   var fresh = Progress.beginning(booking)
-  record.settle_practice(edit fresh)
+  fresh.practice = record.practice_in(fresh)
   fresh
 }
 
@@ -111,7 +111,15 @@ action play_on(your_move: Move?, delay: Duration) {
 // Another tab may be about to make the same last move. It has to hear of the move before it hears
 // of the record, or it would take this finish for practice.
 fn save_and_record() {
-  record.settle_practice(edit @current)
+  settle_practice()
   @saved.set(Saved.from(@current))
   record.count_finish(@current)
+}
+
+// What is practice is saved with each move, since the record can't tell it afterward.
+fn settle_practice() {
+  @current.practice.ride = record.ends_practice_ride(@current)
+
+  // Any write would have `practice` search the record again.
+  if @current.practice != @practice { @current.practice = @practice }
 }

@@ -16,6 +16,12 @@ pub live wins = @saved_rides.value.count(outcome => outcome.is_win)
 pub live evenings = @saved_evenings.value.size
 pub live evening_wins = @saved_evenings.value.count(outcome => outcome.is_win)
 
+// Whether the move that has just been made ends a ride whose ticket has already counted. Ask before
+// `count_finish`, after which the record has the ticket either way.
+pub fn ends_practice_ride(progress: Progress) -> Bool {
+  progress.board().is_over() and has_ticket(progress.ticket)
+}
+
 // What is practice as things stand. This alone says whether an evening can count.
 pub fn practice_in(progress: Progress) -> Practice {
   settled = progress.practice
@@ -32,34 +38,29 @@ pub fn practice_in(progress: Progress) -> Practice {
   }
 }
 
-// Call this at a beginning, and after each move. It has to come before `count_finish`, after which
-// the record has the ticket whether the ride was practice or not.
-pub fn settle_practice(edit progress: Progress) {
-  progress.practice.ride = progress.board().is_over() and has_ticket(progress.ticket)
-  progress.practice = practice_in(progress)
-}
-
 // Whether the evening `next` would be practice, once you had left `progress` for it.
 pub fn would_be_practice(next: Evening, progress: Progress) -> Bool {
   is_spoiled(next, 0, @saved_rides.value, @saved_evenings.value)
-    or (losses_if_left(progress).ride and next.tickets().has(progress.ticket))
+    or (loses_ride_if_left(progress) and next.tickets().has(progress.ticket))
 }
 
 pub data Losses { ride: Bool, evening: Bool }
 
 // The booth warns of these, and `count_leaving` records them.
-pub fn losses_if_left(progress: Progress) -> Losses {
-  board = progress.board()
+pub fn losses_if_left(progress: Progress, practice: Practice) -> Losses {
   Losses {
-    ride: is_underway(board) and not has_ticket(progress.ticket),
+    ride: loses_ride_if_left(progress),
     evening: progress.evening is some(evening)
-      and is_evening_underway(evening, board)
-      and not practice_in(progress).evening,
+      and is_evening_underway(evening, progress.board())
+      and not practice.evening,
   }
 }
 
-pub fn count_leaving(progress: Progress) {
-  losses = losses_if_left(progress)
+fn loses_ride_if_left(progress: Progress) -> Bool {
+  is_underway(progress.board()) and not has_ticket(progress.ticket)
+}
+
+pub fn count_leaving(progress: Progress, losses: Losses) {
   if losses.evening and progress.evening is some(evening) { add_evening(evening, false) }
   if losses.ride { add_ride(progress.ticket, false) }
 }
