@@ -32,7 +32,10 @@ pub live has_ended = @current.board().is_over() and not pacing.is_showing_move
 pub live is_your_turn =
   not pacing.is_showing_move and not @current.board().is_over() and @current.board().mover() == :you
 
-pub live practice = record.practice_in(@current)
+// `practice` searches the record, so it goes by values that few moves change.
+live settled_practice = @current.practice
+live rides_finished = @current.rides_finished()
+pub live practice = record.practice_now(@settled_practice, @evening, @rides_finished)
 pub live losses_if_left = record.losses_if_left(@current, @practice)
 
 pub fn would_be_practice(next: Evening) -> Bool { record.would_be_practice(next, @current) }
@@ -82,7 +85,7 @@ fn resume(delay: Duration) {
 
 fn beginning(booking: Booking) -> Progress {
   var fresh = Progress.beginning(booking)
-  fresh.practice = record.practice_in(fresh)
+  fresh.practice = record.practice_now(fresh.practice, fresh.evening, 0)
   fresh
 }
 
@@ -119,7 +122,5 @@ fn save_and_record() {
 // What is practice is saved with each move, since the record can't tell it afterward.
 fn settle_practice() {
   @current.practice.ride = record.ends_practice_ride(@current)
-
-  // Any write would have `practice` search the record again.
-  if @current.practice != @practice { @current.practice = @practice }
+  @current.practice = @practice
 }

@@ -11,7 +11,7 @@ import ./rules/ticket { Ticket, fresh_ride, replay }
 pub data Practice { ride: Bool = false, evening: Bool = false }
 
 // `moves` are all that have been made in `ride`. `practice` is as it was settled at the last of
-// them, and `record.practice_in` brings it up to date.
+// them, and `record.practice_now` brings it up to date.
 pub type Progress {
   pub readonly ticket: Ticket,
   pub readonly moves: List<Move> = [],
@@ -52,6 +52,9 @@ pub fn Progress.your_view(self) -> View { @ride.view_for(:you) }
 
 // The iron that riders will carry over, and who was caught. It's none until the ride is over.
 pub fn Progress.next_start(self) -> Start? { start_after(@ride) }
+
+// Of the evening's, so a single ride has none.
+pub fn Progress.rides_finished(self) -> Size { @evening?.rides_finished(@ride.board) else 0 }
 
 pub fn Progress.booking(self) -> Booking {
   Booking { ticket: @evening?.first_ticket else @ticket, is_evening: @evening is not none }

@@ -22,19 +22,18 @@ pub fn ends_practice_ride(progress: Progress) -> Bool {
   progress.board().is_over() and has_ticket(progress.ticket)
 }
 
-// What is practice as things stand. This alone says whether an evening can count.
-pub fn practice_in(progress: Progress) -> Practice {
-  settled = progress.practice
-  evening = progress.evening else return settled
+// This alone says whether an evening can count. `settled` is what was practice at the last move,
+// and `finished` is how many of the evening's rides are over.
+pub fn practice_now(settled: Practice, evening: Evening?, finished: Size) -> Practice {
+  whole = evening else return settled
 
   // An evening is practice if it has ever been, if the ride that has just ended was, or if the
   // record already has what it has yet to finish, as when an old save is put back.
-  finished = evening.rides_finished(progress.board())
   Practice {
     ride: settled.ride,
     evening: settled.evening
       or settled.ride
-      or is_spoiled(evening, finished, @saved_rides.value, @saved_evenings.value),
+      or is_spoiled(whole, finished, @saved_rides.value, @saved_evenings.value),
   }
 }
 
@@ -65,13 +64,14 @@ pub fn count_leaving(progress: Progress, losses: Losses) {
   if losses.ride { add_ride(progress.ticket, false) }
 }
 
-// Records the ride if it's over, and then its evening if that's over too.
+// Records the ride if it's over, and then its evening if that's over too. Its practice has to have
+// been settled.
 pub fn count_finish(progress: Progress) {
   board = progress.board()
   if not board.is_over() { return }
   add_ride(progress.ticket, ride_standings(board).champions().has(:you))
   evening = progress.evening else return
-  if evening.is_over(board) and not practice_in(progress).evening {
+  if evening.is_over(board) and not progress.practice.evening {
     add_evening(evening, evening.champions(board).has(:you))
   }
 }
